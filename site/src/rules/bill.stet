@@ -1,0 +1,68 @@
+// Makes the shopping list for a seed.
+import random { Rng }
+import ./money { Price, pence_per_pound }
+import ./wares { Ware }
+
+const penny_short = pence_per_pound - 1
+
+// A basket is full once it costs this much at its lowest prices. Every price can rise by a quarter,
+// so a full basket can always be priced up to a penny short of a pound.
+const full_basket = pence_per_pound * 4 / 5
+
+const staples: List<Ware> = [:tea, :bacon, :candles]
+const sundries = Ware.all.filter(ware => ware != :matches and not staples.has(ware))
+
+pub data Line { ware: Ware, price: Price }
+
+pub type Bill { pub readonly lines: List<Line> }
+  // The last line is a penny box of matches, and the rest come to nineteen and elevenpence.
+  claim @lines.size >= 2 and @lines[@lines.size - 1] == Line { ware: :matches, price: 1 }
+  claim total(@lines[..@lines.size - 1]) == 19 * 12 + 11
+  // No price is bent out of its ware's range to make the sum come right.
+  claim every line in @lines { line.ware.low <= line.price <= line.ware.high }
+
+pub fn Bill.new(seed: Int) -> Bill {
+  var rng = random.new(seed)
+  basket = fill_basket(edit rng)
+  var lines = price_up(basket, edit rng)
+  lines.push(Line { ware: :matches, price: 1 })
+  Bill { lines }
+}
+
+pub fn total(lines: [Line]) -> Int { lines.sum(line => Int(line.price)) }
+
+fn cheapest(wares: [Ware]) -> Int { wares.sum(ware => Int(ware.low)) }
+
+fn dearest(wares: [Ware]) -> Int { wares.sum(ware => Int(ware.high)) }
+
+fn fill_basket(edit rng: Rng) -> List<Ware> {
+  claim cheapest(result) <= penny_short <= dearest(result)
+
+  var basket = staples, shelf = copy sundries
+  while cheapest(basket) < full_basket {
+    invariant cheapest(basket) <= penny_short and dearest(basket) * 4 >= cheapest(basket) * 5
+
+    basket.push(shelf.remove(rng.below(shelf.size)))
+  }
+
+  basket
+}
+
+// Draws each price from those that leave the rest of the basket able to make up the difference.
+fn price_up(basket: [Ware], edit rng: Rng) -> List<Line> {
+  proved require cheapest(basket) <= penny_short <= dearest(basket)
+  claim total(result) == penny_short
+  claim every line in result { line.ware.low <= line.price <= line.ware.high }
+
+  var lines = List<Line>()
+  for at, ware in basket {
+    invariant cheapest(basket[at..]) <= penny_short - total(lines) <= dearest(basket[at..])
+
+    left = penny_short - total(lines)
+    rest = basket[at + 1..]
+    price = rng.between(max(ware.low, left - dearest(rest)), min(ware.high, left - cheapest(rest)))
+    lines.push(Line { ware, price })
+  }
+
+  lines
+}

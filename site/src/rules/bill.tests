@@ -1,0 +1,16 @@
+test "a bill opens with the staples, repeats nothing, and is a penny short" (seed: Int) {
+  lines = Bill(seed).lines
+  wares = lines.map(line => line.ware)
+  expect wares[..3] == [Ware.tea, :bacon, :candles]
+  expect Set.of(wares).size == wares.size
+  expect total(lines[..lines.size - 1]) == 239
+  expect lines.last() == Line { ware: :matches, price: 1 }
+}
+
+test "the first ten thousand seeds all make different bills" {
+  bills = List.filled_by(10_000, seed => Bill(seed).lines)
+  expect Set.of(bills).size == 10_000
+}
+
+// The shelf can't run out before the basket is full.
+expect cheapest(staples) + cheapest(sundries) >= full_basket
