@@ -31,6 +31,16 @@ pub fn Bill.new(seed: Int) -> Bill {
 
 pub fn total(lines: [Line]) -> Int { lines.sum(line => Int(line.price)) }
 
+// The running total reaches a pound with the last line, and not before.
+pub proof fn Bill.stays_short(self, count: Size) {
+  require count <= @lines.size
+  claim if count < @lines.size {
+    total(@lines[..count]) < 240
+  } else {
+    total(@lines[..count]) == 240
+  }
+}
+
 fn cheapest(wares: [Ware]) -> Int { wares.sum(ware => Int(ware.low)) }
 
 fn dearest(wares: [Ware]) -> Int { wares.sum(ware => Int(ware.high)) }

@@ -1,0 +1,113 @@
+// Turns a bill into the scenes of a performance. They're all worked out before the curtain rises,
+// so going back is only a matter of looking at an earlier one.
+import ./bill { Bill, total }
+import ./company { Company }
+import ./money { pence_per_shilling, shillings_per_pound }
+
+pub type Move =
+  | overture      // The ring is empty.
+  | call          // The grocer calls out a ware.
+  | enter         // Its price runs in.
+  | mount         // Shillings leap onto the pyramid.
+  | climb         // Pennies climb the tower.
+  | tumble        // Twelve pennies become a shilling.
+  | pose          // Everyone holds still for applause.
+  | tremble       // The pose at nineteen and elevenpence.
+  | remember      // The customer calls for matches.
+  | ladder        // The last penny's climb.
+  | grand_tumble  // Twenty shillings become a pound.
+  | ovation
+
+// `priced` is how many of the bill's lines have their price written in, counting one that's running
+// into the ring during this scene.
+pub data Scene { move: Move, priced: Size, before: Company, after: Company }
+
+// This is what holds of every scene in a show of this bill.
+pub spec fn is_honest(scene: Scene, bill: Bill) -> Bool {
+  scene.priced <= bill.lines.size
+    and scene.after.worth() == total(bill.lines[..scene.priced])
+    and (scene.move == :enter or scene.before.worth() == scene.after.worth())
+}
+
+pub fn scenes_of(bill: Bill) -> List<Scene> {
+  claim every scene in result { is_honest(scene, bill) }
+
+  // Nobody slips in or out between scenes.
+  claim every at in 1..result.size { result[at].before == result[at - 1].after }
+
+  // It begins with an empty ring, and ends with the elephant alone and the whole bill written.
+  claim result.size >= 1 and result[0].after == Company {}
+  claim result[result.size - 1].after == Company { pounds: 1 }
+  claim result[result.size - 1].priced == bill.lines.size
+  claim every scene in result {
+    if scene.move is :tremble | :remember { scene.after == Company { pyramid: 19, tower: 11 } }
+  }
+
+  var scene = Scene { move: :overture, priced: 0, before: Company {}, after: Company {} }
+  var scenes: List<Scene> = [scene]
+  while scene.move != :ovation {
+    invariant scenes.size >= 1 and scenes[scenes.size - 1] == scene and can_follow(scene, bill)
+
+    scene = scene_after(scene, bill)
+    scenes.push(scene)
+  }
+
+  scenes
+}
+
+// This is what `scene_after` needs to know about the scene before.
+spec fn can_follow(scene: Scene, bill: Bill) -> Bool {
+  is_honest(scene, bill) and match scene.move {
+    :call | :remember => scene.priced < bill.lines.size
+      and scene.after.waiting_shillings + scene.after.waiting_pence == 0
+    :ovation => scene.after == Company { pounds: 1 } and scene.priced == bill.lines.size
+    else => true
+  }
+}
+
+fn scene_after(scene: Scene, bill: Bill) -> Scene {
+  proved require can_follow(scene, bill)
+  claim can_follow(result, bill) and result.before == scene.after
+  claim if result.move is :tremble | :remember {
+    result.after == Company { pyramid: 19, tower: 11 }
+  }
+
+  proof bill.stays_short(scene.priced)
+  before = scene.after
+  move = next_move(scene.move, before, bill.lines.size - scene.priced)
+  after = match move {
+    :enter => before.joined_by(bill.lines[scene.priced].price)
+    :mount => before.with_shillings_up()
+    :climb | :ladder => before.with_pence_up()
+    :tumble => before.with_pence_carried()
+    :grand_tumble => before.with_shillings_carried()
+    :overture | :call | :pose | :tremble | :remember | :ovation => before
+  }
+
+  Scene {
+    move,
+    priced: if move == :enter { scene.priced + 1 } else { scene.priced },
+    before,
+    after,
+  }
+}
+
+fn next_move(last: Move, company: Company, lines_left: Int) -> Move {
+  if last is :call | :remember { return :enter }
+  if company.waiting_shillings > 0 { return :mount }
+  if company.tower == pence_per_shilling { return :tumble }
+  if company.waiting_pence > 0 {
+    return if lines_left == 0 { :ladder } else { :climb }
+  }
+
+  if company.pyramid == shillings_per_pound { return :grand_tumble }
+  between_acts(lines_left, last is :overture | :pose | :tremble)
+}
+
+table between_acts(lines_left: Int, has_posed: Bool) -> Move {
+  0 | _     => :ovation
+  1 | false => :tremble
+  1 | true  => :remember
+  _ | false => :pose
+  _ | true  => :call
+}

@@ -1,0 +1,27 @@
+// Seed 1 begins with tea at 2s 10d and bacon at 1s 8d.
+test "bacon's pennies fill the tower, tumble, and start another" {
+  scenes = scenes_of(Bill(1))[..13]
+  expect scenes.map(scene => (scene.move, scene.after.pyramid, scene.after.tower)) == [
+    (Move.overture, 0, 0),
+    (:call, 0, 0), (:enter, 0, 0), (:mount, 2, 0), (:climb, 2, 10), (:pose, 2, 10),
+    (:call, 2, 10), (:enter, 2, 10), (:mount, 3, 10), (:climb, 3, 12), (:tumble, 4, 0),
+    (:climb, 4, 6), (:pose, 4, 6),
+  ]
+}
+
+test "every show builds to the same finale" (seed: Int) {
+  moves = scenes_of(Bill(seed)).map(scene => scene.move)
+  expect moves[moves.size - 7..]
+    == [Move.tremble, :remember, :enter, :ladder, :tumble, :grand_tumble, :ovation]
+}
+
+test "at each pose the ring holds the total as a grocer would write it" (seed: Int) {
+  bill = Bill(seed)
+  poses = scenes_of(bill).filter(scene => scene.move is :pose | :tremble)
+  expect poses.size == bill.lines.size - 1
+  var sum = 0
+  for at, scene in poses {
+    sum += bill.lines[at].price
+    expect scene.after == Company { pyramid: sum / 12, tower: sum % 12 }
+  }
+}
