@@ -1,0 +1,63 @@
+// Says who is on stage at any instant. The page draws one performer for each role that's given
+// here.
+import ./bill { Bill, total }
+import ./company { Company }
+import ./show { Scene, is_honest }
+
+// This far through a tumble, the many become one.
+pub const flash = 0.56
+
+pub table Troupe    | pence_each: Int {
+  pound             | 240
+  pyramid           | 12
+  tower             | 1
+  waiting_shillings | 12
+  waiting_pence     | 1
+}
+
+// Places in a formation or a queue are numbered from 0.
+pub data Role { troupe: Troupe, place: Int }
+
+// An instant of the show. Its `progress` through the scene runs from 0 to 1.
+pub data Frame { scene: Scene, progress: F64 }
+
+pub fn Frame.company(self) -> Company {
+  has_changed = match @scene.move {
+    :enter => true
+    :tumble | :grand_tumble => @progress >= flash
+    else => false
+  }
+
+  if has_changed { @scene.after } else { @scene.before }
+}
+
+// The roles are in the order in which they're painted, from the back of the ring to the front.
+pub fn Frame.cast(self) -> List<Role> {
+  claim worth(result) == @company().worth()
+
+  company = @company()
+  var cast = List<Role>()
+  add_troupe(edit cast, :pound, company.pounds)
+  add_troupe(edit cast, :pyramid, company.pyramid)
+  add_troupe(edit cast, :tower, company.tower)
+  add_troupe(edit cast, :waiting_shillings, company.waiting_shillings)
+  add_troupe(edit cast, :waiting_pence, company.waiting_pence)
+  cast
+}
+
+fn add_troupe(edit cast: List<Role>, troupe: Troupe, count: Size) {
+  claim worth(cast) == worth(old cast) + count * troupe.pence_each
+
+  for place in 0..count {
+    invariant worth(cast) == worth(old cast) + place * troupe.pence_each
+
+    cast.push(Role { troupe, place })
+  }
+}
+
+spec fn worth(cast: [Role]) -> Int { cast.sum(role => role.troupe.pence_each) }
+
+pub proof fn cast_is_worth_the_running_total(frame: Frame, bill: Bill) {
+  require is_honest(frame.scene, bill)
+  claim worth(frame.cast()) == total(bill.lines[..frame.scene.priced])
+}
