@@ -33,3 +33,33 @@ h1 span { display: block; }
   font-style: italic;
   text-wrap: balance;
 }
+
+.high-wire {
+  width: min(100%, 98svh);
+  margin-top: -2.5%;
+  overflow: visible;
+}
+
+.halo { fill: var(--gold); stroke: var(--ink); stroke-width: 3; }
+
+.halo-lights {
+  fill: none;
+  stroke: var(--cream);
+  stroke-width: 6;
+  stroke-linecap: round;
+  stroke-dasharray: 0 17.28;
+}
+
+.wire { fill: none; stroke: var(--ink); stroke-width: 4; }
+
+@media (prefers-reduced-motion: no-preference) {
+  .balancing {
+    transform-origin: -22px 185px;
+    animation: balance 1.6s ease-in-out infinite alternate;
+  }
+}
+
+@keyframes balance {
+  from { rotate: -9deg; }
+  to { rotate: 3deg; }
+}
