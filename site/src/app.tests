@@ -1,7 +1,35 @@
-import test_tabs { open_tab, role }
+import test_tabs { css, open_tab, role }
+import ./helpers { head_count, open_show, scroll, scroll_to }
 
 with test_tabs
 
 test "the poster opens with its title" {
   expect open_tab("/").is_visible(role(:heading, "The Astounding Final Penny"))
+}
+
+test "a price runs in, climbs, and carries" {
+  tab = open_show()
+  expect head_count(tab) == (0, 0, 0)
+  scroll_to(tab, :pose, 1)
+  expect head_count(tab) == (0, 2, 10)
+  scroll_to(tab, :tumble, 2, progress: 0.3)
+  expect head_count(tab) == (0, 3, 18)
+  scroll_to(tab, :tumble, 2, progress: 0.8)
+  expect head_count(tab) == (0, 4, 6)
+  expect tab.name_of(css(".stage")) == "In the ring: 4 shillings and 6 pennies"
+}
+
+test "the last penny brings on the elephant, and scrolling back sends everyone off" {
+  tab = open_show()
+  scroll_to(tab, :tremble, 15)
+  expect head_count(tab) == (0, 19, 11)
+  expect tab.count(css(".stage .worried")) == 30
+  scroll_to(tab, :ladder, 16)
+  expect head_count(tab) == (0, 19, 12)
+  scroll_to(tab, :grand_tumble, 16, progress: 0.2)
+  expect head_count(tab) == (0, 20, 0)
+  scroll(tab, 99_999.0)
+  expect head_count(tab) == (1, 0, 0)
+  scroll(tab, -99_999.0)
+  expect head_count(tab) == (0, 0, 0)
 }

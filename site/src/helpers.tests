@@ -1,0 +1,35 @@
+import test_tabs { BrowserTab, css, open_tab, wait }
+import ./rules/bill { Bill }
+import ./rules/show { Move, scenes_of }
+import ./rules/timeline
+
+// Most tests watch seed 1, whose first prices are 2s 10d, 1s 8d and 9d, and which has 16 lines.
+pub fn open_show() -> BrowserTab {
+  tab = open_tab("/?seed=1")
+  tab.set_frame_rate(10)
+  tab
+}
+
+// Scrolls to the first scene with this move and this many lines priced, and lets the ring catch up.
+pub fn scroll_to(tab: BrowserTab, move: Move, priced: Int, progress: F64 = 0.5, seed: Int = 1) {
+  scenes = scenes_of(Bill(seed))
+  at = scenes.find_where(scene => scene.move == move and scene.priced == priced)
+    else panic("no such scene")
+  lengths = scenes.map(scene => F64(timeline.length(scene)))
+  windows = (lengths[..at].sum() + progress * lengths[at]) / 100.0
+  scroll(tab, tab.bounding_box(css("#show")).y + windows * tab.bounding_box(css("#pinned")).height)
+}
+
+pub fn scroll(tab: BrowserTab, pixels: F64) {
+  tab.scroll_by(css("html"), 0.0, pixels.round())
+  wait(3s)
+}
+
+// Counts the elephants, strongmen and pennies that are drawn in the ring.
+pub fn head_count(tab: BrowserTab) -> (Int, Int, Int) {
+  (
+    tab.count(css(".stage .pound")),
+    tab.count(css(".stage .shilling")),
+    tab.count(css(".stage .penny")),
+  )
+}

@@ -1,0 +1,57 @@
+// The page's state, which is the seed in its address and how far the show has got.
+import page
+import router
+import ./rules/bill { Bill }
+import ./rules/show { scenes_of }
+import ./rules/timeline
+
+// This is used if the address has no seed, or one that isn't a whole number.
+var spare_seed = random_seed()
+
+// The scroll bar sets the target, and the playhead glides after it.
+var scrolled = 0.0
+var playhead = 0.0
+live target = timeline.playhead_at(@scenes, @scrolled)
+
+live given_seed = router.query("seed")?.to_int()
+pub live seed = @given_seed else @spare_seed
+pub live bill = Bill(@seed)
+pub live scenes = scenes_of(@bill)
+pub live frame = timeline.frame_at(@scenes, @playhead)
+
+fn random_seed() -> Int { 1 + Random.below(9999) }
+
+// With the seed in the address, a reload or a link shows the same bill.
+task show_seed_in_address {
+  run while @given_seed is none
+
+  router.replace("?seed={@spare_seed}")
+}
+
+task follow_scrolling {
+  await next_draw()
+  loop {
+    @scrolled = fraction_scrolled() else 0.0
+    await Window.wait_for(["scroll", "resize"])
+  }
+}
+
+// The show lasts for as long as the ring is pinned to the window.
+fn fraction_scrolled() -> F64? {
+  whole = try page.rect("#show")
+  pinned = try page.rect("#pinned")
+  (pinned.y - whole.y) / max(1.0, whole.height - pinned.height)
+}
+
+task glide {
+  run while @playhead != @target
+
+  var last_frame = await Window.next_frame()
+  loop {
+    now = await Window.next_frame()
+    seconds = min(now - last_frame, 100.0) / 1000.0
+    last_frame = now
+    is_still = Window.matches_media("(prefers-reduced-motion: reduce)")
+    @playhead = if is_still { @target } else { timeline.glide(@playhead, @target, seconds) }
+  }
+}
