@@ -24,3 +24,9 @@
   width: var(--ring-width);
   margin-right: var(--gutter);
 }
+
+.bill {
+  width: var(--bill-width);
+  margin-right: var(--gutter);
+  font-size: calc(var(--bill-width) / 16);
+}

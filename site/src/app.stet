@@ -1,4 +1,5 @@
 import site
+import ./paper { Paper }
 import ./performance
 import ./poster/masthead { Masthead }
 import ./ring/stage { Stage }
@@ -12,6 +13,9 @@ view Page() {
     <div id="show">
       <div id="pinned">
         <div class="ring"><Stage frame={performance.frame}/></div>
+        <div class="bill">
+          <Paper bill={performance.bill} number={performance.seed} frame={performance.frame}/>
+        </div>
       </div>
       <div style.height="{performance.scenes.sum(scene => Int(timeline.length(scene)))}svh"></div>
     </div>

@@ -33,3 +33,11 @@ pub fn head_count(tab: BrowserTab) -> (Int, Int, Int) {
     tab.count(css(".stage .penny")),
   )
 }
+
+// Reads the handwriting along one row of the bill.
+pub fn writing_in(tab: BrowserTab, row: Str) -> List<Text> {
+  List
+    .filled_by(4, column => css("{row} > :nth-child({column + 1}) .handwriting"))
+    .filter(cell => tab.count(cell) > 0)
+    .map(cell => tab.name_of(cell))
+}

@@ -22,6 +22,11 @@ pub type Move =
 // into the ring during this scene.
 pub data Scene { move: Move, priced: Size, before: Company, after: Company }
 
+// Returns how many lines have been called out, counting one that's being called now.
+pub fn Scene.called(self) -> Int {
+  if @move is :call | :remember { @priced + 1 } else { @priced }
+}
+
 // This is what holds of every scene in a show of this bill.
 pub spec fn is_honest(scene: Scene, bill: Bill) -> Bool {
   scene.priced <= bill.lines.size

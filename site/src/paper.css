@@ -1,0 +1,91 @@
+.paper {
+  --rule: #b5413a;
+  position: relative;
+  padding: 1em 0.55em 1.2em;
+  color: #4a2a1c;
+  background: linear-gradient(172deg, #fdf6e0, #f8edcf 49%, #efe1bd 50%, #fbf3da 52%, #f5e7c4);
+  box-shadow: inset 0 0 1.6em #c59a4a55, 0.3em 0.4em 0 #2e0d0e99;
+  rotate: 1.2deg;
+  line-height: 1.2;
+}
+
+/* This is the drawing pin that holds the bill to the poster. */
+.paper::before {
+  content: "";
+  position: absolute;
+  top: -0.4em;
+  left: calc(50% - 0.5em);
+  width: 1em;
+  height: 1em;
+  border: 2px solid var(--ink);
+  border-radius: 50%;
+  background: var(--gold);
+}
+
+header { text-align: center; }
+.shop { font-size: 1.6em; font-weight: 700; letter-spacing: 0.08em; text-transform: uppercase; }
+.trade { font-size: 0.85em; font-style: italic; }
+
+.customer {
+  display: flex;
+  flex-wrap: wrap;
+  align-items: end;
+  gap: 0 0.5em;
+  margin: 0.7em 0.2em 0.5em;
+  font-size: 0.85em;
+}
+
+.serial { margin-left: auto; }
+
+ol, li { margin: 0; padding: 0; list-style: none; }
+
+.ruled {
+  display: grid;
+  grid-template-columns: minmax(0, 1fr) 1.2em 1.7em 1.7em;
+  height: 1.6em;
+  border-bottom: 1px solid #6f93b055;
+}
+
+.ruled > span { display: flex; align-items: end; }
+.ruled > span + span { justify-content: center; border-left: 1px solid var(--rule); }
+
+.heads {
+  border-top: 3px double var(--rule);
+  border-bottom-color: var(--rule);
+  font-style: italic;
+}
+
+.total {
+  --pen: #8f1218;
+  height: 2.2em;
+  border-top: 1px solid var(--rule);
+  border-bottom: 4px double var(--rule);
+}
+
+.total > span { align-items: center; font-size: 1.1em; }
+
+.stamp {
+  position: absolute;
+  bottom: 0.35em;
+  left: 27%;
+  padding: 0.05em 0.3em 0.15em;
+  border: 4px double;
+  border-radius: 0.2em;
+  color: var(--teal);
+  font-size: 1.6em;
+  font-weight: 700;
+  line-height: 1;
+  text-align: center;
+  text-transform: uppercase;
+  rotate: -11deg;
+}
+
+.stamp small { display: block; color: inherit; font-size: 0.32em; }
+
+@media (prefers-reduced-motion: no-preference) {
+  .stamp { animation: stamp 180ms ease-in; }
+}
+
+@keyframes stamp {
+  from { scale: 3; opacity: 0; }
+}
