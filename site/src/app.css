@@ -30,3 +30,9 @@
   margin-right: var(--gutter);
   font-size: calc(var(--bill-width) / 16);
 }
+
+.playbill {
+  width: var(--playbill-width);
+  margin: -100svh 0 0 calc(var(--gutter) - 4px);
+  font-size: calc(var(--playbill-width) / 16);
+}

@@ -2,8 +2,8 @@ import site
 import ./paper { Paper }
 import ./performance
 import ./poster/masthead { Masthead }
+import ./poster/playbill { Playbill }
 import ./ring/stage { Stage }
-import ./rules/timeline
 
 const config = site.Config { base: "./" }
 
@@ -17,7 +17,7 @@ view Page() {
           <Paper bill={performance.bill} number={performance.seed} frame={performance.frame}/>
         </div>
       </div>
-      <div style.height="{performance.scenes.sum(scene => Int(timeline.length(scene)))}svh"></div>
+      <div class="playbill"><Playbill bill={performance.bill} scenes={performance.scenes}/></div>
     </div>
   </main>
 }

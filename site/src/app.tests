@@ -33,3 +33,15 @@ test "the last penny brings on the elephant, and scrolling back sends everyone o
   scroll(tab, -99_999.0)
   expect head_count(tab) == (0, 0, 0)
 }
+
+test "the headline beside the ring is for the price that's in it" {
+  tab = open_show()
+  expect tab.texts(css(".price"))[..3] == ["two and tenpence", "one and eightpence", "ninepence"]
+  for (priced, title) in [(1, "Tremendous tea"), (15, "Venerable currants")] {
+    scroll_to(tab, :mount, priced)
+    expect 100.0 < tab.bounding_box(role(:heading, title)).y < 400.0
+  }
+
+  scroll_to(tab, :ovation, 16)
+  expect 100.0 < tab.bounding_box(role(:heading, "The Pound!")).y < 400.0
+}

@@ -1,0 +1,83 @@
+/* An act begins as its top passes the cue. The extra room at the two ends adds up to one window. */
+.act {
+  --cue: 52svh;
+  height: var(--length);
+}
+
+.act:first-child { height: calc(var(--length) + var(--cue)); padding-top: 24svh; }
+.act:last-child { height: calc(var(--length) + 100svh - var(--cue)); }
+
+.headline {
+  position: sticky;
+  top: calc(50svh - 12em);
+  display: grid;
+  grid-template-columns: minmax(0, 1fr);
+  justify-items: center;
+  gap: 0.6em;
+  padding-block: 1em;
+  text-align: center;
+}
+
+.headline::before {
+  content: "★ ★ ★" / "";
+  color: var(--gold);
+  line-height: 1;
+}
+
+.billing { font-size: 0.85em; }
+
+h2 {
+  --type-height: 6.4em;
+  display: grid;
+  grid-template-columns: minmax(0, 1fr);
+  gap: 0.3em;
+  width: 100%;
+  margin: 0;
+  font-size: inherit;
+}
+
+h2 span:last-child { color: var(--gold); }
+
+.medallion { width: 8em; margin-bottom: -1.7em; }
+.disc { fill: var(--gold); stroke: var(--ink); stroke-width: 2.4; }
+
+.lights {
+  fill: none;
+  stroke: var(--cream);
+  stroke-width: 4;
+  stroke-linecap: round;
+  stroke-dasharray: 0 10.82;
+}
+
+.price {
+  padding: 0.3em 1.5em;
+  color: var(--ink);
+  background: var(--cream);
+  clip-path: polygon(0 0, 100% 0, calc(100% - 0.7em) 50%, 100% 100%, 0 100%, 0.7em 50%);
+  font-size: 0.92em;
+  font-weight: 700;
+  text-transform: uppercase;
+  white-space: nowrap;
+}
+
+.boast {
+  font-size: 1.15em;
+  font-style: italic;
+  line-height: 1.25;
+  text-wrap: balance;
+}
+
+/* A feat is printed in reverse, on a slip that's pasted over the poster. */
+.feat {
+  padding: 1.3em 1.1em 1.5em;
+  color: var(--ink);
+  background: var(--gold);
+  outline: 4px double var(--deep-red);
+  outline-offset: -0.55em;
+  box-shadow: 0.25em 0.3em 0 #2e0d0e99;
+  rotate: -1.2deg;
+}
+
+.feat::before { color: var(--red); }
+.feat h2 { color: var(--cream); }
+.feat h2 span:last-child { --type-shade: var(--cream); color: var(--red); }
