@@ -11,6 +11,7 @@
   --teal: #17636a;
   --font-sans: Georgia, "Liberation Serif", "Times New Roman", serif;
   --font-heading: var(--font-sans);
+  --font-ring: "Times New Roman", "Liberation Serif", serif;
   --border-width: clamp(8px, 1.8vw, 30px);
 }
 

@@ -12,7 +12,7 @@ view Page() {
     <Masthead/>
     <div id="show">
       <div id="pinned">
-        <div class="ring"><Stage frame={performance.frame}/></div>
+        <div class="ring"><Stage bill={performance.bill} frame={performance.frame}/></div>
         <div class="bill">
           <Paper bill={performance.bill} number={performance.seed} frame={performance.frame}/>
         </div>

@@ -1,5 +1,5 @@
 import test_tabs { css, open_tab, role }
-import ./helpers { head_count, open_show, scroll, scroll_to }
+import ./helpers { head_count, open_show, scoreboard, scroll, scroll_to }
 
 with test_tabs
 
@@ -44,4 +44,27 @@ test "the headline beside the ring is for the price that's in it" {
 
   scroll_to(tab, :ovation, 16)
   expect 100.0 < tab.bounding_box(role(:heading, "The Pound!")).y < 400.0
+}
+
+test "the grocer calls each price and each total, and the board agrees" {
+  tab = open_show()
+  scroll_to(tab, :call, 1)
+  expect tab.texts(css(".grocer text")).join(" ") == "For the bacon, one and eightpence!"
+  expect tab.attribute(css(".stage .goods"), "data-shape") == "joint"
+  expect scoreboard(tab) == "0 2 10"
+  scroll_to(tab, :climb, 2)
+  expect scoreboard(tab) == "0 3 18" and tab.texts(css(".full text")) == ["pence"]
+  scroll_to(tab, :pose, 2)
+  expect tab.texts(css(".grocer text")).join(" ") == "Which makes four and sixpence!"
+  expect scoreboard(tab) == "0 4 6" and tab.count(css(".full")) == 0
+}
+
+test "the customer remembers the matches at nineteen and elevenpence" {
+  tab = open_show()
+  scroll_to(tab, :tremble, 15)
+  expect tab.count(css(".stage .customer")) == 0
+  scroll_to(tab, :remember, 15)
+  expect tab.texts(css(".stage .customer text")).join(" ")
+    == "Oh! I nearly forgot. A box of matches!"
+  expect scoreboard(tab) == "0 19 11"
 }

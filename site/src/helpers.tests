@@ -41,3 +41,8 @@ pub fn writing_in(tab: BrowserTab, row: Str) -> List<Text> {
     .filter(cell => tab.count(cell) > 0)
     .map(cell => tab.name_of(cell))
 }
+
+pub fn scoreboard(tab: BrowserTab) -> Text {
+  units: List<Text> = ["pounds", "shillings", "pence"]
+  units.map(unit => tab.name_of(css("[data-unit={unit}] .wood-type"))).join(" ")
+}

@@ -8,7 +8,7 @@
 
 text {
   stroke: none;
-  font-family: "Times New Roman", "Liberation Serif", serif;
+  font-family: var(--font-ring);
   font-weight: 700;
   text-anchor: middle;
   text-rendering: geometricPrecision;

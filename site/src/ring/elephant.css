@@ -26,6 +26,6 @@
 text {
   fill: var(--ink);
   stroke: none;
-  font: 700 74px "Times New Roman", "Liberation Serif", serif;
+  font: 700 74px var(--font-ring);
   text-anchor: middle;
 }

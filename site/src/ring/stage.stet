@@ -1,17 +1,23 @@
+import ../rules/bill { Bill }
 import ../rules/cast { Frame, Role }
 import ../rules/company { Company }
 import ./acrobats { Penny, Shilling }
 import ./choreography { is_star, pose_of }
 import ./elephant { Elephant }
+import ./people { Audience, Grocer }
+import ./scoreboard { Scoreboard }
 import ./tent { Backdrop, Foreground }
 
-pub view Stage(frame: Frame) {
+pub view Stage(bill: Bill, frame: Frame) {
   <svg class="stage" viewBox="0 0 800 900" role="img" aria-label={describe(frame.company())}>
     <Backdrop/>
+    <Scoreboard company={frame.company()}/>
+    <Grocer bill={bill} frame={frame}/>
     for role in frame.cast() key "{role.troupe.name} {role.place}" {
       <Performer role={role} frame={frame}/>
     }
     <Foreground/>
+    <Audience frame={frame}/>
   </svg>
 }
 
