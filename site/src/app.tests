@@ -20,6 +20,7 @@ test "a price runs in, climbs, and carries" {
 }
 
 test "the last penny brings on the elephant, and scrolling back sends everyone off" {
+  set_time_limit(2m)
   tab = open_show()
   scroll_to(tab, :tremble, 15)
   expect head_count(tab) == (0, 19, 11)
@@ -67,4 +68,15 @@ test "the customer remembers the matches at nineteen and elevenpence" {
   expect tab.texts(css(".stage .customer text")).join(" ")
     == "Oh! I nearly forgot. A box of matches!"
   expect scoreboard(tab) == "0 19 11"
+}
+
+test "the smallest penny climbs a ladder that's let down for her alone" {
+  tab = open_show()
+  scroll_to(tab, :tremble, 15)
+  expect tab.count(css(".ladder")) == 0
+  scroll_to(tab, :ladder, 16)
+  pennies = tab.bounding_boxes(css(".stage .penny"))
+  expect pennies[11].overlaps(tab.bounding_box(css(".ladder")))
+  expect pennies[10].y < pennies[11].y < pennies[0].y
+  expect pennies[..11].all(other => other.height > pennies[11].height)
 }

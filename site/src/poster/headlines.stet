@@ -31,7 +31,7 @@ fn announce(scene: Scene, bill: Bill) -> Headline? {
       "Mr Tupper will now total an entire bill with his bare hands. Count the company whenever you please: it is never a penny out.",
     )
     :call => ware_headline(bill.lines[scene.priced], scene.priced)
-    :tumble if scene.priced == bill.lines.size => headline(
+    :tumble if scene.is_finale() => headline(
       "She has done it",
       ["Twelve", "are up!"],
       "And over they go, into the twentieth shilling.",

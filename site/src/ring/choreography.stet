@@ -27,7 +27,7 @@ pub fn pose_of(role: Role, frame: Frame) -> Pose {
 
 // Says whether this is the very small penny who pays for the matches.
 pub fn is_star(role: Role, frame: Frame) -> Bool {
-  frame.scene.after.worth() == 240
+  frame.scene.is_finale()
     and (role.troupe == :waiting_pence or role == Role { troupe: :tower, place: 11 })
 }
 
@@ -60,7 +60,7 @@ fn waiting_shilling(place: Int, frame: Frame) -> Pose {
 
 // The whole price runs on in file, from just beyond the right of the stage.
 fn run_in(mark: Pose, frame: Frame) -> Pose {
-  distance = 840.0 - marks.in_penny_queue(frame.scene.after.waiting_pence).x
+  distance = marks.wings - marks.in_penny_queue(frame.scene.after.waiting_pence).x
   Pose { ..mark, x: mark.x + distance }.run(mark, ease(frame.progress), 4)
 }
 
@@ -86,7 +86,7 @@ fn climb(start: Pose, place: Int, part: F64) -> Pose {
 pub fn star(frame: Frame) -> Pose {
   part = frame.progress
   mark = marks.star_waiting
-  if frame.scene.move == :enter { return Pose { ..mark, x: 840.0 }.run(mark, part, 7) }
+  if frame.scene.move == :enter { return Pose { ..mark, x: marks.wings }.run(mark, part, 7) }
 
   foot = marks.star_at(marks.ladder_x, marks.floor + 10.0)
   top = Pose { ..marks.star_on_top, x: marks.ladder_x }
@@ -113,7 +113,7 @@ fn pyramid_shilling(place: Int, frame: Frame) -> Pose {
       newborn = Pose { ..marks.pence_hub, scale: mix(0.9, 1.7, grown), flourish: grown }
       newborn.somersault(mark, phase(frame.progress, 0.72, 0.98), 130.0)
     }
-    :grand_tumble => whirl(mark, marks.shillings_hub, 240.0, F64(place) / 20.0, frame.progress)
+    :grand_tumble => whirl(mark, marks.shillings_hub, 232.0, F64(place) / 20.0, frame.progress)
     else => mark
   }
 }

@@ -3,8 +3,9 @@ import ./pose { Pose }
 
 pub const floor = 760.0
 pub const ladder_x = 722.0
-pub const star_scale = 0.66
+pub const wings = 840.0
 
+const star_scale = 0.66
 const front_of_ring = 826.0
 const tower_x = 640.0
 const penny_legs = 38.0
@@ -22,9 +23,9 @@ const pyramid_places = [
 
 // These are the hubs of the two tumbles' wheels.
 pub const pence_hub = Pose { x: 590.0, y: 370.0 }
-pub const shillings_hub = Pose { x: 410.0, y: 490.0 }
+pub const shillings_hub = Pose { x: 485.0, y: 500.0 }
 
-pub const elephant = Pose { x: 450.0, y: 560.0 }
+pub const elephant = Pose { x: 505.0, y: 560.0 }
 
 pub fn in_pyramid(place: Int) -> Pose {
   (column, row) = pyramid_places[place]

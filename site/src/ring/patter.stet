@@ -20,7 +20,7 @@ pub fn grocers_cry(bill: Bill, frame: Frame) -> (Text, Text) {
     :ladder => ("One penny.", "Don't look down!")
     :grand_tumble if frame.progress < flash => ("Twenty shillings,", "and…")
     :grand_tumble => ("Twenty shillings,", "one pound!")
-    :ovation => ("One pound exactly.", "Shall I wrap it?")
+    :ovation => ("One pound exactly.", "Shall I wrap her up?")
   }
 }
 

@@ -12,6 +12,7 @@
 .teal { fill: var(--teal); }
 .wood { fill: #c48a45; }
 .skin { fill: #f6cba4; }
+.pearls { fill: none; stroke: #fffaea; stroke-width: 6; stroke-dasharray: 0 7.4; }
 .stripes { fill: none; stroke: var(--teal); stroke-width: 3.5; }
 
 text {

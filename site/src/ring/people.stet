@@ -30,8 +30,8 @@ pub view Grocer(bill: Bill, frame: Frame) {
       </g>
     }
   </g>
-  <g class="grocer" transform="translate(156 322)">
-    <Balloon cry={grocers_cry(bill, frame)} tail="L-62 188V56H-96Q-116 56-116 36"/>
+  <g class="grocer" transform="translate(160 276)">
+    <Balloon cry={grocers_cry(bill, frame)} tail="L-68 236L-62 56H-96Q-116 56-116 36"/>
   </g>
 }
 
@@ -92,8 +92,11 @@ view Customer() {
     <path class="teal" d="M-26 38L-50 28L-52-2H-66L-66 40L-34 62Z"/>
     <path d="M-66-2Q-72-16-60-17V-30Q-55-34-53-29L-51-2Z"/>
     <path class="teal" d="M-42 110Q-46 26 0 24Q46 26 42 110Z"/>
-    <path class="wood" d="M-28 24Q0 14 28 24Q34 44 0 58Q-34 44-28 24Z"/>
-    <path fill="#d9d4d0" d="M-22 12C-44-30 44-30 22 12Z"/>
+    <path class="pearls" d="M-17 29Q0 66 17 29"/>
+    <path
+      fill="#d9d4d0"
+      d="M-20 20a8 8 0 0 1-8-14a10 10 0 0 1 4-18h48a10 10 0 0 1 4 18a8 8 0 0 1-8 14Z"
+    />
     <circle class="skin" r="22"/>
     <circle cx="-7" cy="-1" r="7"/>
     <circle cx="10" cy="-1" r="7"/>

@@ -3,6 +3,7 @@ import ../rules/cast { Frame, Role }
 import ../rules/company { Company }
 import ./acrobats { Penny, Shilling }
 import ./choreography { is_star, pose_of }
+import ./effects { Confetti, Ladder, Spotlight, Starburst }
 import ./elephant { Elephant }
 import ./people { Audience, Grocer }
 import ./scoreboard { Scoreboard }
@@ -11,12 +12,16 @@ import ./tent { Backdrop, Foreground }
 pub view Stage(bill: Bill, frame: Frame) {
   <svg class="stage" viewBox="0 0 800 900" role="img" aria-label={describe(frame.company())}>
     <Backdrop/>
+    <Starburst frame={frame}/>
+    <Confetti frame={frame}/>
+    <Ladder frame={frame}/>
     <Scoreboard company={frame.company()}/>
     <Grocer bill={bill} frame={frame}/>
     for role in frame.cast() key "{role.troupe.name} {role.place}" {
       <Performer role={role} frame={frame}/>
     }
     <Foreground/>
+    <Spotlight frame={frame}/>
     <Audience frame={frame}/>
   </svg>
 }

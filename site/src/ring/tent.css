@@ -12,11 +12,3 @@
 .curtain { fill: #93131a; }
 .gold { fill: var(--gold); }
 .folds { fill: none; stroke: #650a11; stroke-width: 5; stroke-linecap: round; }
-
-.lights {
-  fill: none;
-  stroke: var(--gold);
-  stroke-width: 13;
-  stroke-linecap: round;
-  stroke-dasharray: 0 37;
-}

@@ -12,7 +12,6 @@ pub view Backdrop() {
 
 pub view Foreground() {
   <path class="curb" d="M-10 836Q400 884 810 836V910H-10Z"/>
-  <path class="lights" d="M12 868Q400 896 790 868"/>
   <Curtain/>
   <g transform="matrix(-1 0 0 1 800 0)"><Curtain/></g>
   for scallop in 0..13 {

@@ -2,7 +2,7 @@
 // so going back is only a matter of looking at an earlier one.
 import ./bill { Bill, total }
 import ./company { Company }
-import ./money { pence_per_shilling, shillings_per_pound }
+import ./money { pence_per_pound, pence_per_shilling, shillings_per_pound }
 
 pub type Move =
   | overture      // The ring is empty.
@@ -26,6 +26,9 @@ pub data Scene { move: Move, priced: Size, before: Company, after: Company }
 pub fn Scene.called(self) -> Int {
   if @move is :call | :remember { @priced + 1 } else { @priced }
 }
+
+// The finale begins as the last penny runs in.
+pub fn Scene.is_finale(self) -> Bool { @after.worth() == pence_per_pound }
 
 // This is what holds of every scene in a show of this bill.
 pub spec fn is_honest(scene: Scene, bill: Bill) -> Bool {

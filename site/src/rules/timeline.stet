@@ -17,7 +17,7 @@ pub fn length(scene: Scene) -> Size {
     :call => 45
     :mount => 18 + 7 * scene.before.waiting_shillings
     :climb => 18 + 4 * (scene.after.tower - scene.before.tower).abs()
-    :tumble => if scene.after.pyramid == 20 { 120 } else { 70 }
+    :tumble => if scene.is_finale() { 120 } else { 70 }
     :pose => 14
     :tremble | :remember => 100
     :ladder => 220
