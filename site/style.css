@@ -53,3 +53,21 @@ p { margin: 0; }
   text-transform: uppercase;
   text-wrap: balance;
 }
+
+.ticket {
+  height: auto;
+  min-height: 44px;
+  padding: 0.5em 1.1em;
+  border: 2px solid var(--ink);
+  border-radius: 4px;
+  color: var(--ink);
+  background: var(--gold);
+  box-shadow: 3px 3px 0 var(--ink);
+  font-size: 0.95rem;
+  font-weight: 700;
+  letter-spacing: 0.08em;
+  text-transform: uppercase;
+}
+
+.ticket:hover { background: var(--cream); }
+.ticket:focus-visible { outline: 3px solid var(--cream); outline-offset: 3px; }

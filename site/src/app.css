@@ -4,6 +4,7 @@
   --bill-width: min(19.5vw, 36svh);
   --playbill-width: min(21vw, 42svh);
   --gutter: calc((100% - var(--ring-width) - var(--bill-width) - var(--playbill-width)) / 4);
+  outline: none;
   background-image:
     linear-gradient(to right, #3a050b66, transparent 20% 80%, #3a050b66),
     repeating-conic-gradient(from 30deg, #6d0a1230 0 120deg, transparent 0 180deg);

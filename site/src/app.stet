@@ -1,6 +1,8 @@
 import site
+import ./autoplay { PlayButton }
 import ./paper { Paper }
 import ./performance
+import ./poster/encore { Encore }
 import ./poster/masthead { Masthead }
 import ./poster/playbill { Playbill }
 import ./ring/stage { Stage }
@@ -8,9 +10,10 @@ import ./ring/stage { Stage }
 const config = site.Config { base: "./" }
 
 view Page() {
-  <main class="poster light">
+  <main class="poster light" on.keydown={autoplay.hear_key(event.key)}>
     <Masthead/>
-    <div id="show">
+    <div id="show" tabindex="-1">
+      <PlayButton/>
       <div id="pinned">
         <div class="ring"><Stage bill={performance.bill} frame={performance.frame}/></div>
         <div class="bill">
@@ -19,5 +22,6 @@ view Page() {
       </div>
       <div class="playbill"><Playbill bill={performance.bill} scenes={performance.scenes}/></div>
     </div>
+    <Encore/>
   </main>
 }

@@ -21,6 +21,21 @@ pub live frame = timeline.frame_at(@scenes, @playhead)
 
 fn random_seed() -> Int { 1 + Random.below(9999) }
 
+pub fn take_another_bill() {
+  var next = random_seed()
+  while next == @seed { next = random_seed() }
+  router.step("?seed={next}")
+  rewind()
+}
+
+// Cuts to the empty ring. The focus goes too, so that the keys scroll on from there.
+pub fn rewind() {
+  @scrolled = 0.0
+  @playhead = 0.0
+  Window.focus("show")
+  Window.scroll_to("show")
+}
+
 // With the seed in the address, a reload or a link shows the same bill.
 task show_seed_in_address {
   run while @given_seed is none

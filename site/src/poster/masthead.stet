@@ -1,4 +1,6 @@
+import icons { Icon }
 import ../lettering/wood_type { WoodType }
+import ../performance
 import ../ring/acrobats { Penny, Shilling }
 import ../ring/pose { Pose }
 
@@ -11,7 +13,10 @@ pub view Masthead() {
     </h1>
     <HighWire/>
     <p class="billing promise">"Addition, performed without a net"</p>
-    <p class="rates">"Twelve pence make a shilling. Twenty shillings make a pound."</p>
+    <p class="rates">"Twelve pence (d) make a shilling (s). Twenty shillings make a pound (£)."</p>
+    <button class="ticket" on.click={performance.rewind()}>
+      <Icon name={icons.arrow_down}/>"Scroll to begin"
+    </button>
   </header>
 }
 

@@ -1,0 +1,34 @@
+import test_tabs { css, wait }
+import ./helpers { head_count, open_show, scroll, scroll_to }
+
+with test_tabs
+
+test "Play runs the show until it's paused" {
+  tab = open_show()
+  tab.click("Play")
+  wait(4s)
+  tab.click("Pause")
+  wait(5s)
+  expect head_count(tab) == (0, 2, 10)
+}
+
+test "scrolling by hand takes over from Play" {
+  tab = open_show()
+  tab.click("Play")
+  wait(1s)
+  expect tab.is_visible("Pause")
+  if each(true, false) { scroll(tab, -50.0) } else { tab.press("up") }
+  wait(4s)
+  expect tab.is_visible("Play") and head_count(tab) == (0, 0, 0)
+}
+
+test "Play stops at the ovation, and starts over from there" {
+  tab = open_show()
+  scroll_to(tab, :ovation, 16)
+  tab.click("Play")
+  wait(3s)
+  expect head_count(tab) == (1, 0, 0) and tab.bounding_box(css("#pinned")).y == 0.0
+  tab.click("Play")
+  wait(2s)
+  expect head_count(tab) == (0, 0, 0)
+}

@@ -1,0 +1,23 @@
+.encore {
+  display: grid;
+  grid-template-columns: minmax(0, 1fr);
+  justify-items: center;
+  gap: 1.4rem;
+  padding: 4rem 4vw 5rem;
+  text-align: center;
+}
+
+h2 {
+  width: min(100%, 34rem);
+  margin: 0;
+  color: var(--gold);
+}
+
+.notice {
+  max-width: 34em;
+  font-size: 1.25rem;
+  font-style: italic;
+  text-wrap: balance;
+}
+
+.row { justify-content: center; gap: 1rem; }

@@ -1,0 +1,35 @@
+import ../autoplay
+import ../lettering/wood_type { WoodType }
+import ../performance
+
+pub view Encore() {
+  <footer class="encore sunburst">
+    <p class="billing">"{performance.bill.lines.size} purchases · 240 pence · 1 elephant"</p>
+    <h2><WoodType text="Encore!" arch={14.0}/></h2>
+    <p class="notice">
+      "That was bill No. {performance.seed}. Mrs Pym brings a different list to every performance, "
+      "and has never once remembered the matches in time."
+    </p>
+    <div class="row">
+      <button
+        class="ticket"
+        on.click={
+          autoplay.stop()
+          performance.take_another_bill()
+        }
+      >
+        "Another bill"
+      </button>
+      <button
+        class="ticket"
+        on.click={
+          autoplay.stop()
+          performance.rewind()
+        }
+      >
+        "The same again"
+      </button>
+    </div>
+    <p class="billing">"No pennies were dropped in the making of this sum"</p>
+  </footer>
+}
