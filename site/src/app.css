@@ -26,14 +26,46 @@
   margin-right: var(--gutter);
 }
 
+/* The longest bills are about 42em high, and have to clear the Play button. */
 .bill {
   width: var(--bill-width);
-  margin-right: var(--gutter);
-  font-size: calc(var(--bill-width) / 16);
+  margin: 0 var(--gutter) 48px 0;
+  font-size: min(var(--bill-width) / 16, (100svh - 80px) / 42);
 }
 
 .playbill {
   width: var(--playbill-width);
   margin: -100svh 0 0 calc(var(--gutter) - 4px);
   font-size: calc(var(--playbill-width) / 16);
+}
+
+@media (orientation: landscape) and (max-height: 500px) {
+  #show {
+    --ring-width: min(42vw, 82svh);
+    --bill-width: 25vw;
+    --playbill-width: min(22vw, 54svh);
+  }
+
+  .bill { font-size: calc(var(--bill-width) / 16); }
+}
+
+/* On an upright screen, the ring and the bill are stacked, and the playbill slides up behind them. */
+@media (orientation: portrait) {
+  #show {
+    --ring-width: min(89vw, 45svh);
+    --bill-width: var(--ring-width);
+    --playbill-width: var(--ring-width);
+  }
+
+  #pinned {
+    z-index: 1;
+    flex-direction: column;
+    justify-content: space-evenly;
+    padding-bottom: 30svh;
+    background: linear-gradient(var(--deep-red) calc(70svh - 3px), var(--gold) 0 70svh, transparent 0);
+  }
+
+  .ring, .bill { margin: 0; }
+  .bill, .playbill { font-size: min(1.85svh, 4.2vw); }
+  .playbill { margin-inline: auto; }
 }

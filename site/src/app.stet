@@ -17,7 +17,12 @@ view Page() {
       <div id="pinned">
         <div class="ring"><Stage bill={performance.bill} frame={performance.frame}/></div>
         <div class="bill">
-          <Paper bill={performance.bill} number={performance.seed} frame={performance.frame}/>
+          <Paper
+            bill={performance.bill}
+            number={performance.seed}
+            can_fold={true}
+            frame={performance.frame}
+          />
         </div>
       </div>
       <div class="playbill"><Playbill bill={performance.bill} scenes={performance.scenes}/></div>

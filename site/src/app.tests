@@ -80,3 +80,22 @@ test "the smallest penny climbs a ladder that's let down for her alone" {
   expect pennies[10].y < pennies[11].y < pennies[0].y
   expect pennies[..11].all(other => other.height > pennies[11].height)
 }
+
+test "the ring, the bill and the headline all fit the window, and none covers another" {
+  set_time_limit(2m)
+  (width, height) = each((320, 568), (390, 800), (844, 390), (1024, 768), (1440, 680))
+
+  // No seed below ten thousand has a longer bill than this one, with 18 lines.
+  tab = open_show(seed: 9963)
+  tab.resize(width, height)
+  scroll_to(tab, :remember, 17, seed: 9963)
+  expect not tab.bounding_box("Play").overlaps(tab.bounding_box(css(".bill .paper")))
+  expect not tab.overflows_horizontally(css("html"))
+  parts = [css(".stage"), css(".bill .paper"), css(".headline", showing: "the most striking")]
+  boxes = parts.map(part => tab.bounding_box(part))
+  for at, box in boxes {
+    expect box.x >= 0.0 and box.x + box.width <= F64(width)
+    expect box.y >= 0.0 and box.y + box.height <= F64(height)
+    expect not boxes[..at].any(other => other.overlaps(box))
+  }
+}

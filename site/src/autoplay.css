@@ -5,3 +5,15 @@ button {
   z-index: 2;
   min-width: 7.4em;
 }
+
+@media (orientation: portrait) {
+  button.ticket {
+    inset: 14px auto auto calc(var(--border-width) + 8px);
+    gap: 0;
+    min-width: 44px;
+    padding: 0;
+    border-radius: 50%;
+  }
+
+  span { font-size: 0; }
+}

@@ -4,8 +4,8 @@ import ./rules/show { Move, scenes_of }
 import ./rules/timeline
 
 // Most tests watch seed 1, whose first prices are 2s 10d, 1s 8d and 9d, and which has 16 lines.
-pub fn open_show() -> BrowserTab {
-  tab = open_tab("/?seed=1")
+pub fn open_show(seed: Int = 1) -> BrowserTab {
+  tab = open_tab("/?seed={seed}")
   tab.set_frame_rate(10)
   tab
 }
@@ -37,7 +37,7 @@ pub fn head_count(tab: BrowserTab) -> (Int, Int, Int) {
 // Reads the handwriting along one row of the bill.
 pub fn writing_in(tab: BrowserTab, row: Str) -> List<Text> {
   List
-    .filled_by(4, column => css("{row} > :nth-child({column + 1}) .handwriting"))
+    .filled_by(4, column => css(".bill {row} > :nth-child({column + 1}) .handwriting"))
     .filter(cell => tab.count(cell) > 0)
     .map(cell => tab.name_of(cell))
 }

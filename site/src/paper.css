@@ -89,3 +89,19 @@ ol, li { margin: 0; padding: 0; list-style: none; }
 @keyframes stamp {
   from { scale: 3; opacity: 0; }
 }
+
+/* Where there's no room for the whole bill, the one by the ring is folded to its last two lines. */
+@media (orientation: portrait), (max-height: 500px) {
+  .folding { padding: 0.2em 0.8em 0.3em; rotate: 0.4deg; }
+  .folding header, .folding .blank { display: none; }
+  .folding .entry { flex: none; }
+  .folding .stamp { left: 46%; }
+
+  .folding ol {
+    display: flex;
+    flex-direction: column;
+    justify-content: flex-end;
+    height: 3.2em;
+    overflow: clip;
+  }
+}

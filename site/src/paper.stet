@@ -4,11 +4,11 @@ import ./rules/bill { Bill, Line }
 import ./rules/cast { Frame }
 import ./rules/money { pence_per_shilling }
 
-pub view Paper(bill: Bill, number: Int, frame: Frame) {
+pub view Paper(bill: Bill, number: Int, frame: Frame, can_fold: Bool = false) {
   called = frame.scene.called()
   company = frame.company()
 
-  <section class="paper" aria-label="The bill">
+  <section class="paper" class.folding={can_fold} aria-label="The bill">
     <header>
       <p class="shop">"J. Tupper"</p>
       <p class="trade">"Family Grocer & Tea Dealer"</p>

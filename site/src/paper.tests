@@ -18,7 +18,7 @@ test "the bill keeps pace with the ring, and is unwritten on the way back" with 
   expect writing_in(tab, ".total") == ["so far", "-", "5", "3"]
 
   scroll_to(tab, :call, 1)
-  expect tab.count(css(".entry")) == 2
+  expect tab.count(css(".bill .entry")) == 2
   expect writing_in(tab, ".entry:nth-child(2)") == ["1 lb bacon"]
   expect writing_in(tab, ".total") == ["so far", "-", "2", "10"]
 }

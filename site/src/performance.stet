@@ -18,6 +18,7 @@ pub live seed = @given_seed else @spare_seed
 pub live bill = Bill(@seed)
 pub live scenes = scenes_of(@bill)
 pub live frame = timeline.frame_at(@scenes, @playhead)
+pub live final_frame = timeline.frame_at(@scenes, F64(@scenes.size))
 
 fn random_seed() -> Int { 1 + Random.below(9999) }
 

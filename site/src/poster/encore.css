@@ -21,3 +21,10 @@ h2 {
 }
 
 .row { justify-content: center; gap: 1rem; }
+
+/* On a small screen, this is the first sight of the bill unfolded. */
+.receipt { display: none; width: 16em; font-size: 1.05rem; }
+
+@media (orientation: portrait), (max-height: 500px) {
+  .receipt { display: block; }
+}

@@ -1,10 +1,14 @@
 import ../autoplay
 import ../lettering/wood_type { WoodType }
+import ../paper { Paper }
 import ../performance
 
 pub view Encore() {
   <footer class="encore sunburst">
-    <p class="billing">"{performance.bill.lines.size} purchases · 240 pence · 1 elephant"</p>
+    <div class="receipt">
+      <Paper bill={performance.bill} number={performance.seed} frame={performance.final_frame}/>
+    </div>
+    <p class="billing">"{performance.bill.lines.size} purchases, one elephant"</p>
     <h2><WoodType text="Encore!" arch={14.0}/></h2>
     <p class="notice">
       "That was bill No. {performance.seed}. Mrs Pym brings a different list to every performance, "

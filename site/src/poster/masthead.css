@@ -63,3 +63,9 @@ h1 span { display: block; }
   from { rotate: -9deg; }
   to { rotate: 3deg; }
 }
+
+@media (orientation: portrait) {
+  .masthead { gap: 3svh; overflow: clip; }
+  .first-line { width: 96%; }
+  .high-wire { width: 112%; margin-block: 1svh; }
+}

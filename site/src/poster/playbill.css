@@ -81,3 +81,13 @@ h2 span:last-child { color: var(--gold); }
 .feat::before { color: var(--red); }
 .feat h2 { color: var(--cream); }
 .feat h2 span:last-child { --type-shade: var(--cream); color: var(--red); }
+
+@media (orientation: portrait) {
+  .act { --cue: 80svh; }
+  .act:first-child { padding-top: 71svh; }
+  .headline { top: 71svh; gap: 0.35em; padding-block: 0.9em; }
+  .headline::before, .medallion { display: none; }
+  h2 { --type-height: 3.3em; gap: 0.1em; }
+  h2:has(> :nth-child(3)) { --type-height: 2.6em; }
+  .boast { font-size: 1.05em; }
+}
