@@ -10,7 +10,7 @@
 }
 
 h1 {
-  width: min(100%, 124svh);
+  width: min(100%, 124svh, 180svh - 300px);
   margin: 0;
 }
 
@@ -35,7 +35,7 @@ h1 span { display: block; }
 }
 
 .high-wire {
-  width: min(100%, 98svh);
+  width: min(100%, 98svh, 142svh - 236px);
   margin-top: -2.5%;
   overflow: visible;
 }

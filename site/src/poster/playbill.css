@@ -1,6 +1,6 @@
 /* An act begins as its top passes the cue. The extra room at the two ends adds up to one window. */
 .act {
-  --cue: 52svh;
+  --cue: 62svh;
   height: var(--length);
 }
 
