@@ -45,6 +45,9 @@ task show_seed_in_address {
 }
 
 task follow_scrolling {
+  // Another bill changes the poster's height, which may happen without any scrolling.
+  restart on @seed
+
   await next_draw()
   loop {
     @scrolled = fraction_scrolled() else 0.0

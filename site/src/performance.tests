@@ -1,5 +1,5 @@
-import test_tabs { css, open_tab, wait }
-import ./helpers { head_count, open_show, scroll }
+import test_tabs { BrowserTab, css, open_tab, wait }
+import ./helpers { head_count, open_show, scoreboard, scroll, scroll_to, writing_in }
 
 with test_tabs
 
@@ -33,4 +33,71 @@ test "the same bill can be watched again" {
   wait(1s)
   expect tab.address() == "/?seed=1" and head_count(tab) == (0, 0, 0)
   expect tab.bounding_box(css("#show")).y.abs() < 1.0
+}
+
+// Adds up the prices that are written on the bill, as a suspicious customer would.
+fn sum_of_bill(tab: BrowserTab) -> Int {
+  var sum = 0
+  for row in 1..=tab.count(css(".bill .entry")) {
+    if writing_in(tab, ".entry:nth-child({row})") is [_, shillings, pence] {
+      sum += 12 * figure(shillings) + figure(pence)
+    }
+  }
+
+  sum
+}
+
+fn figure(writing: Str) -> Int {
+  if writing == "-" { 0 } else { writing.to_int() else panic("that's not a figure") }
+}
+
+test "wherever scrolling pauses, the performers are worth the prices on the bill" {
+  set_time_limit(4m)
+  tab = open_show(seed: 40)
+  scroll(tab, 900.0)
+  while head_count(tab).0 == 0 {
+    scroll(tab, 731.0)
+    (pounds, shillings, pence) = head_count(tab)
+    expect 240 * pounds + 12 * shillings + pence == sum_of_bill(tab)
+    expect scoreboard(tab) == "{pounds} {shillings} {pence}"
+  }
+}
+
+test "a pause just after the call still brings the whole price into the ring" {
+  tab = open_show()
+  scroll_to(tab, :call, 0, progress: 0.99)
+  expect head_count(tab) == (0, 0, 0) and sum_of_bill(tab) == 0
+  scroll(tab, 5.0)
+  expect head_count(tab) == (0, 2, 10) and sum_of_bill(tab) == 34
+  stage = tab.bounding_box(css(".stage"))
+  for box in tab.bounding_boxes(css(".stage .penny, .stage .shilling")) {
+    expect box.x + box.width <= stage.x + stage.width
+  }
+}
+
+test "scrolling back to the middle of a tumble finds everyone where they were" {
+  set_time_limit(2m)
+  tab = open_show()
+  performers = css(".stage .penny, .stage .shilling")
+  scroll_to(tab, :tumble, 2, progress: 0.3)
+  (places, words) = (tab.bounding_boxes(performers), tab.screen())
+  scroll(tab, 9000.0)
+  expect tab.bounding_boxes(performers) != places
+  scroll(tab, -9000.0)
+  expect tab.bounding_boxes(performers) == places and tab.screen() == words
+}
+
+test "with reduced motion, the ring cuts straight to where it's scrolled" {
+  tab = open_show()
+  tab.set_reduced_motion(true)
+  tab.scroll_by(css("html"), 0.0, 99_999.0)
+  wait(300ms)
+  expect head_count(tab) == (1, 0, 0) and tab.is_visible(css(".bill .stamp"))
+}
+
+test "pressing things at random breaks nothing" {
+  set_time_limit(2m)
+  tab = open_show(seed: -9_223_372_036_854_775_807)
+  tab.run_random_steps(20)
+  expect tab.count(css(".stage")) == 1
 }
