@@ -66,13 +66,13 @@ ol, li { margin: 0; padding: 0; list-style: none; }
 
 .stamp {
   position: absolute;
-  bottom: 0.35em;
+  bottom: 0.25em;
   left: 27%;
   padding: 0.05em 0.3em 0.15em;
   border: 4px double;
   border-radius: 0.2em;
   color: var(--teal);
-  font-size: 1.6em;
+  font-size: 1.45em;
   font-weight: 700;
   line-height: 1;
   text-align: center;

@@ -14,7 +14,8 @@
   grid-template-columns: minmax(0, 1fr);
   justify-items: center;
   gap: 0.6em;
-  padding-block: 1em;
+  margin-bottom: 1.2em;
+  padding-block: 1em 0;
   text-align: center;
 }
 
