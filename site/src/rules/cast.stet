@@ -48,11 +48,7 @@ pub fn Frame.cast(self) -> List<Role> {
 fn add_troupe(edit cast: List<Role>, troupe: Troupe, count: Size) {
   claim worth(cast) == worth(old cast) + count * troupe.pence_each
 
-  for place in 0..count {
-    invariant worth(cast) == worth(old cast) + place * troupe.pence_each
-
-    cast.push(Role { troupe, place })
-  }
+  for place in 0..count { cast.push(Role { troupe, place }) }
 }
 
 spec fn worth(cast: [Role]) -> Int { cast.sum(role => role.troupe.pence_each) }

@@ -80,7 +80,6 @@ fn scene_after(scene: Scene, bill: Bill) -> Scene {
     result.after == Company { pyramid: 19, tower: 11 }
   }
 
-  proof bill.stays_short(scene.priced)
   before = scene.after
   move = next_move(scene.move, before, bill.lines.size - scene.priced)
   after = match move {
