@@ -37,8 +37,39 @@ pub spec fn is_honest(scene: Scene, bill: Bill) -> Bool {
     and (scene.move == :enter or scene.before.worth() == scene.after.worth())
 }
 
+// Everyone has climbed, and there's nothing left to carry.
+spec fn is_settled(company: Company) -> Bool {
+  company.waiting_shillings == 0
+    and company.waiting_pence == 0
+    and company.tower < 12
+    and company.pyramid < 20
+}
+
+// This is what the audience is promised of each move. It doesn't use Company's methods.
+spec fn is_as_billed(scene: Scene) -> Bool {
+  Scene { move, before, after, .. } = scene
+  match move {
+    // So every twelve pennies have tumbled before the next ware is called.
+    :overture | :call | :pose | :tremble | :remember | :ovation =>
+      is_settled(before) and after == before
+    :enter => is_settled(before)
+      and before == Company { ..after, waiting_shillings: 0, waiting_pence: 0 }
+    :mount => after.pyramid > before.pyramid
+      and after.tower == before.tower
+      and after.waiting_pence == before.waiting_pence
+      and after.pounds == before.pounds
+    :climb | :ladder => after.tower > before.tower
+      and after.pyramid == before.pyramid
+      and after.waiting_shillings == before.waiting_shillings
+      and after.pounds == before.pounds
+    :tumble => before.tower == 12 and after.tower == 0 and after.pyramid == before.pyramid + 1
+    :grand_tumble => before == Company { pyramid: 20 } and after == Company { pounds: 1 }
+  }
+}
+
 pub fn scenes_of(bill: Bill) -> List<Scene> {
   claim every scene in result { is_honest(scene, bill) }
+  claim every scene in result { is_as_billed(scene) }
 
   // Nobody slips in or out between scenes.
   claim every at in 1..result.size { result[at].before == result[at - 1].after }
@@ -65,9 +96,8 @@ pub fn scenes_of(bill: Bill) -> List<Scene> {
 
 // This is what `scene_after` needs to know about the scene before.
 spec fn can_follow(scene: Scene, bill: Bill) -> Bool {
-  is_honest(scene, bill) and match scene.move {
+  is_honest(scene, bill) and is_as_billed(scene) and match scene.move {
     :call | :remember => scene.priced < bill.lines.size
-      and scene.after.waiting_shillings + scene.after.waiting_pence == 0
     :ovation => scene.after == Company { pounds: 1 } and scene.priced == bill.lines.size
     else => true
   }
