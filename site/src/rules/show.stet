@@ -67,6 +67,23 @@ spec fn is_as_billed(scene: Scene) -> Bool {
   }
 }
 
+const finale = [Move.tremble, :remember, :enter, :ladder, :tumble, :grand_tumble, :ovation]
+
+// Returns how many of the finale's moves have been made, counting this scene's.
+spec fn finale_moves_made(scene: Scene, bill: Bill) -> Int {
+  is_last_line = scene.priced == bill.lines.size
+  match scene.move {
+    :tremble => 1
+    :remember => 2
+    :enter if is_last_line => 3
+    :ladder => 4
+    :tumble if is_last_line => 5
+    :grand_tumble => 6
+    :ovation => 7
+    else => 0
+  }
+}
+
 pub fn scenes_of(bill: Bill) -> List<Scene> {
   claim every scene in result { is_honest(scene, bill) }
   claim every scene in result { is_as_billed(scene) }
@@ -78,6 +95,10 @@ pub fn scenes_of(bill: Bill) -> List<Scene> {
   claim result.size >= 1 and result[0].after == Company {}
   claim result[result.size - 1].after == Company { pounds: 1 }
   claim result[result.size - 1].priced == bill.lines.size
+
+  // It always builds to the same finale, and trembles only at nineteen and elevenpence.
+  claim result.size > finale.size
+  claim every at, move in finale { result[result.size - finale.size + at].move == move }
   claim every scene in result {
     if scene.move is :tremble | :remember { scene.after == Company { pyramid: 19, tower: 11 } }
   }
@@ -86,6 +107,7 @@ pub fn scenes_of(bill: Bill) -> List<Scene> {
   var scenes: List<Scene> = [scene]
   while scene.move != :ovation {
     invariant scenes.size >= 1 and scenes[scenes.size - 1] == scene and can_follow(scene, bill)
+    invariant ends_in_finale(scenes, finale_moves_made(scene, bill))
 
     scene = scene_after(scene, bill)
     scenes.push(scene)
@@ -94,18 +116,33 @@ pub fn scenes_of(bill: Bill) -> List<Scene> {
   scenes
 }
 
+spec fn ends_in_finale(scenes: [Scene], made: Int) -> Bool {
+  0 <= made <= finale.size
+    and made < scenes.size
+    and every at in 0..made { scenes[scenes.size - made + at].move == finale[at] }
+}
+
 // This is what `scene_after` needs to know about the scene before.
 spec fn can_follow(scene: Scene, bill: Bill) -> Bool {
+  lines_left = bill.lines.size - scene.priced
   is_honest(scene, bill) and is_as_billed(scene) and match scene.move {
-    :call | :remember => scene.priced < bill.lines.size
-    :ovation => scene.after == Company { pounds: 1 } and scene.priced == bill.lines.size
-    else => true
+    :overture | :pose | :call => lines_left > 1
+    :tremble | :remember => lines_left == 1
+    :enter => lines_left > 0 or scene.after == Company { pyramid: 19, tower: 11, waiting_pence: 1 }
+    :tumble => lines_left > 0 or scene.after == Company { pyramid: 20 }
+    :mount | :climb => lines_left > 0
+    :ladder => lines_left == 0 and scene.after == Company { pyramid: 19, tower: 12 }
+    :grand_tumble | :ovation => lines_left == 0 and scene.after == Company { pounds: 1 }
   }
 }
 
 fn scene_after(scene: Scene, bill: Bill) -> Scene {
-  proved require can_follow(scene, bill)
+  proved require can_follow(scene, bill) and scene.move != :ovation
   claim can_follow(result, bill) and result.before == scene.after
+  claim if finale_moves_made(result, bill) > 0 {
+    finale_moves_made(result, bill) == finale_moves_made(scene, bill) + 1
+  }
+
   claim if result.move is :tremble | :remember {
     result.after == Company { pyramid: 19, tower: 11 }
   }
