@@ -22,6 +22,9 @@ pub type Bill { pub readonly lines: List<Line> }
   claim every line in @lines { line.ware.low <= line.price <= line.ware.high }
 
 pub fn Bill.new(seed: Int) -> Bill {
+  claim terminates
+  claim never panics
+
   var rng = random.new(seed)
   basket = fill_basket(edit rng)
   var lines = price_up(basket, edit rng)
@@ -51,6 +54,7 @@ fn fill_basket(edit rng: Rng) -> List<Ware> {
   var basket = staples, shelf = copy sundries
   while cheapest(basket) < full_basket {
     invariant cheapest(basket) <= penny_short and dearest(basket) * 4 >= cheapest(basket) * 5
+    invariant cheapest(basket) + cheapest(shelf) >= full_basket
 
     basket.push(shelf.remove(rng.below(shelf.size)))
   }

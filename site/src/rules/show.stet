@@ -55,15 +55,25 @@ spec fn is_as_billed(scene: Scene) -> Bool {
     :enter => is_settled(before)
       and before == Company { ..after, waiting_shillings: 0, waiting_pence: 0 }
     :mount => after.pyramid > before.pyramid
-      and after.tower == before.tower
-      and after.waiting_pence == before.waiting_pence
-      and after.pounds == before.pounds
+      and after == Company { ..before, pyramid: after.pyramid, waiting_shillings: 0 }
+    // Pennies are left waiting only if the tower is full.
     :climb | :ladder => after.tower > before.tower
+      and (after.tower == 12 or after.waiting_pence == 0)
       and after.pyramid == before.pyramid
-      and after.waiting_shillings == before.waiting_shillings
-      and after.pounds == before.pounds
-    :tumble => before.tower == 12 and after.tower == 0 and after.pyramid == before.pyramid + 1
+      and before.waiting_shillings + after.waiting_shillings == 0
+    :tumble => before.tower == 12
+      and after.tower == 0
+      and after.pyramid == before.pyramid + 1
+      and before.waiting_shillings + after.waiting_shillings == 0
     :grand_tumble => before == Company { pyramid: 20 } and after == Company { pounds: 1 }
+  }
+}
+
+spec fn keeps_pace(last: Scene, next: Scene) -> Bool {
+  if last.move is :call | :remember {
+    next.move == :enter and next.priced == last.priced + 1
+  } else {
+    next.move != :enter and next.priced == last.priced
   }
 }
 
@@ -85,11 +95,18 @@ spec fn finale_moves_made(scene: Scene, bill: Bill) -> Int {
 }
 
 pub fn scenes_of(bill: Bill) -> List<Scene> {
+  claim terminates
+  claim never panics
+  claim result.size <= 7 * bill.lines.size + 1
+
   claim every scene in result { is_honest(scene, bill) }
   claim every scene in result { is_as_billed(scene) }
 
   // Nobody slips in or out between scenes.
   claim every at in 1..result.size { result[at].before == result[at - 1].after }
+
+  // Each price runs in straight after its ware is called, and only that prices another line.
+  claim every at in 1..result.size { keeps_pace(result[at - 1], result[at]) }
 
   // It begins with an empty ring, and ends with the elephant alone and the whole bill written.
   claim result.size >= 1 and result[0].after == Company {}
@@ -108,6 +125,8 @@ pub fn scenes_of(bill: Bill) -> List<Scene> {
   while scene.move != :ovation {
     invariant scenes.size >= 1 and scenes[scenes.size - 1] == scene and can_follow(scene, bill)
     invariant ends_in_finale(scenes, finale_moves_made(scene, bill))
+    invariant scenes.size + most_scenes_left(scene, bill) <= 7 * bill.lines.size + 1
+    decreases most_scenes_left(scene, bill)
 
     scene = scene_after(scene, bill)
     scenes.push(scene)
@@ -120,6 +139,20 @@ spec fn ends_in_finale(scenes: [Scene], made: Int) -> Bool {
   0 <= made <= finale.size
     and made < scenes.size
     and every at in 0..made { scenes[scenes.size - made + at].move == finale[at] }
+}
+
+// A line takes at most seven scenes: a call, an entrance, a mount, a climb, a tumble, another climb
+// and a pose.
+spec fn most_scenes_left(scene: Scene, bill: Bill) -> Int {
+  7 * (bill.lines.size - scene.priced) + match scene.move {
+    :call | :remember => -1
+    :enter => 5
+    :mount => 4
+    :climb | :ladder if scene.after.tower == 12 => 3
+    :tumble => 2
+    :climb | :ladder | :grand_tumble => 1
+    :overture | :pose | :tremble | :ovation => 0
+  }
 }
 
 // This is what `scene_after` needs to know about the scene before.
@@ -138,7 +171,8 @@ spec fn can_follow(scene: Scene, bill: Bill) -> Bool {
 
 fn scene_after(scene: Scene, bill: Bill) -> Scene {
   proved require can_follow(scene, bill) and scene.move != :ovation
-  claim can_follow(result, bill) and result.before == scene.after
+  claim can_follow(result, bill) and result.before == scene.after and keeps_pace(scene, result)
+  claim most_scenes_left(result, bill) < most_scenes_left(scene, bill)
   claim if finale_moves_made(result, bill) > 0 {
     finale_moves_made(result, bill) == finale_moves_made(scene, bill) + 1
   }
