@@ -25,6 +25,11 @@ pub fn Bill.new(seed: Int) -> Bill {
   claim terminates
   claim never panics
 
+  // It opens with tea, bacon and candles, and repeats no ware.
+  spec wares = result.lines.map(line => line.ware)
+  claim wares.size > 3 and wares[..3] == [Ware.tea, :bacon, :candles]
+  claim every ware: Ware { wares.count_of(ware) <= 1 }
+
   var rng = random.new(seed)
   basket = fill_basket(edit rng)
   var lines = price_up(basket, edit rng)
@@ -48,13 +53,21 @@ fn cheapest(wares: [Ware]) -> Int { wares.sum(ware => Int(ware.low)) }
 
 fn dearest(wares: [Ware]) -> Int { wares.sum(ware => Int(ware.high)) }
 
+// A basket may hold this many of a ware. The matches are left for last.
+spec fn ration(ware: Ware) -> Int {
+  if ware == :matches { 0 } else { 1 }
+}
+
 fn fill_basket(edit rng: Rng) -> List<Ware> {
   claim cheapest(result) <= penny_short <= dearest(result)
+  claim result.size >= 3 and result[..3] == staples
+  claim every ware: Ware { result.count_of(ware) <= ration(ware) }
 
   var basket = staples, shelf = copy sundries
   while cheapest(basket) < full_basket {
     invariant cheapest(basket) <= penny_short and dearest(basket) * 4 >= cheapest(basket) * 5
     invariant cheapest(basket) + cheapest(shelf) >= full_basket
+    invariant every ware: Ware { basket.count_of(ware) + shelf.count_of(ware) <= ration(ware) }
 
     basket.push(shelf.remove(rng.below(shelf.size)))
   }
@@ -66,6 +79,7 @@ fn fill_basket(edit rng: Rng) -> List<Ware> {
 fn price_up(basket: [Ware], edit rng: Rng) -> List<Line> {
   proved require cheapest(basket) <= penny_short <= dearest(basket)
   claim total(result) == penny_short
+  claim result.map(line => line.ware) == basket
   claim every line in result { line.ware.low <= line.price <= line.ware.high }
 
   var lines = List<Line>()
