@@ -2,10 +2,11 @@
 import ./lettering/handwriting { Handwriting }
 import ./rules/bill { Bill, Line }
 import ./rules/cast { Frame }
+import ./rules/ink { Ink, entries_at }
 import ./rules/money { pence_per_shilling }
 
 pub view Paper(bill: Bill, number: Int, frame: Frame, can_fold: Bool = false) {
-  called = frame.scene.called()
+  entries = entries_at(bill, frame)
   company = frame.company()
 
   <section class="paper" class.folding={can_fold} aria-label="The bill">
@@ -20,9 +21,9 @@ pub view Paper(bill: Bill, number: Int, frame: Frame, can_fold: Bool = false) {
       <span>"Goods"</span><span>"£"</span><span>"s"</span><span>"d"</span>
     </div>
     <ol>
-      for at, line in bill.lines key at {
-        if at < called {
-          <Entry line={line} ink={if at == called - 1 { ink_on_last_line(frame) } else { Ink {} }}/>
+      for at in 0..bill.lines.size {
+        if entries.get(at) is some(entry) {
+          <Entry line={entry.line} ink={entry.ink}/>
         } else {
           <li class="ruled blank" aria-hidden="true">
             for _ in 0..4 { <span></span> }
@@ -44,17 +45,6 @@ pub view Paper(bill: Bill, number: Int, frame: Frame, can_fold: Bool = false) {
       <p class="stamp">"Paid" <small>"with thanks"</small></p>
     }
   </section>
-}
-
-// How much of each part of a line has been written.
-data Ink { ware: F64 = 1.0, price: F64 = 1.0 }
-
-fn ink_on_last_line(frame: Frame) -> Ink {
-  match frame.scene.move {
-    :call | :remember => Ink { ware: min(1.0, 1.5 * frame.progress), price: 0.0 }
-    :enter => Ink { price: min(1.0, 2.0 * frame.progress) }
-    else => Ink {}
-  }
 }
 
 view Entry(line: Line, ink: Ink) {

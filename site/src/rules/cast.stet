@@ -19,7 +19,7 @@ pub table Troupe    | pence_each: Int {
 pub data Role { troupe: Troupe, place: Int }
 
 // An instant of the show. Its `progress` through the scene runs from 0 to 1.
-pub data Frame { scene: Scene, progress: F64 }
+pub data Frame { scene: Scene, progress: F64 } where 0.0 <= progress <= 1.0
 
 pub fn Frame.company(self) -> Company {
   has_changed = match @scene.move {
@@ -51,7 +51,7 @@ fn add_troupe(edit cast: List<Role>, troupe: Troupe, count: Size) {
   for place in 0..count { cast.push(Role { troupe, place }) }
 }
 
-spec fn worth(cast: [Role]) -> Int { cast.sum(role => role.troupe.pence_each) }
+pub spec fn worth(cast: [Role]) -> Int { cast.sum(role => role.troupe.pence_each) }
 
 pub proof fn cast_is_worth_the_running_total(frame: Frame, bill: Bill) {
   require is_honest(frame.scene, bill)

@@ -32,7 +32,7 @@ pub fn Scene.is_finale(self) -> Bool { @after.worth() == pence_per_pound }
 
 // This is what holds of every scene in a show of this bill.
 pub spec fn is_honest(scene: Scene, bill: Bill) -> Bool {
-  scene.priced <= bill.lines.size
+  scene.priced <= scene.called() <= bill.lines.size
     and scene.after.worth() == total(bill.lines[..scene.priced])
     and (scene.move == :enter or scene.before.worth() == scene.after.worth())
 }
