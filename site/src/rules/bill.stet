@@ -20,6 +20,7 @@ pub type Bill { pub readonly lines: List<Line> }
   claim total(@lines[..@lines.size - 1]) == 19 * 12 + 11
   // No price is bent out of its ware's range to make the sum come right.
   claim every line in @lines { line.ware.low <= line.price <= line.ware.high }
+  claim @lines.size <= 240
 
 pub fn Bill.new(seed: Int) -> Bill {
   claim terminates

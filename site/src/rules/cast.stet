@@ -33,7 +33,13 @@ pub fn Frame.company(self) -> Company {
 
 // The roles are in the order in which they're painted, from the back of the ring to the front.
 pub fn Frame.cast(self) -> List<Role> {
+  claim never panics
   claim worth(result) == @company().worth()
+
+  // Each column of the board, and of the bill's total, is a count of heads.
+  claim heads(result, 240) == @company().pounds
+  claim heads(result, 12) == @company().shillings()
+  claim heads(result, 1) == @company().pence()
 
   company = @company()
   var cast = List<Role>()
@@ -47,9 +53,15 @@ pub fn Frame.cast(self) -> List<Role> {
 
 fn add_troupe(edit cast: List<Role>, troupe: Troupe, count: Size) {
   claim worth(cast) == worth(old cast) + count * troupe.pence_each
+  claim every coin: Int {
+    heads(cast, coin) == heads(old cast, coin) + if coin == troupe.pence_each { count } else { 0 }
+  }
 
   for place in 0..count { cast.push(Role { troupe, place }) }
 }
+
+// Counts the performers who are each worth so many pence.
+spec fn heads(cast: [Role], coin: Int) -> Int { cast.count(role => role.troupe.pence_each == coin) }
 
 pub spec fn worth(cast: [Role]) -> Int { cast.sum(role => role.troupe.pence_each) }
 

@@ -11,13 +11,16 @@ pub data Entry { line: Line, ink: Ink }
 
 pub fn entries_at(bill: Bill, frame: Frame) -> List<Entry> {
   require frame.scene.called() <= bill.lines.size
+  claim never panics
 
   // The lines that have been called are there, in order.
   claim result.size == frame.scene.called()
   claim every at, entry in result { entry.line == bill.lines[at] }
 
   // A price has ink if it's in the ring, and none if it isn't.
-  claim every at, entry in result { (entry.ink.price > 0.0) == (at < frame.scene.priced) }
+  claim every at, entry in result {
+    if at < frame.scene.priced { entry.ink.price > 0.0 } else { entry.ink.price == 0.0 }
+  }
 
   // Once its performers have run in, a line is written in full.
   claim if frame.scene.move != :enter {

@@ -109,7 +109,8 @@ pub fn scenes_of(bill: Bill) -> List<Scene> {
   claim every at in 1..result.size { keeps_pace(result[at - 1], result[at]) }
 
   // It begins with an empty ring, and ends with the elephant alone and the whole bill written.
-  claim result.size >= 1 and result[0].after == Company {}
+  claim result.size >= 1 and result[0].move == :overture and result[0].priced == 0
+  claim result[0].after == Company {}
   claim result[result.size - 1].after == Company { pounds: 1 }
   claim result[result.size - 1].priced == bill.lines.size
 

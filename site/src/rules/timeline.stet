@@ -82,6 +82,7 @@ proof fn keeps_order(a: Int, b: Int) {
 // Returns where the playhead belongs when this fraction of the scenes' length has been scrolled.
 pub fn playhead_at(scenes: [Scene], fraction: F64) -> F64 {
   require scenes.size <= most_scenes
+  claim never panics
   claim 0.0 <= result <= F64(scenes.size)
   claim match locate(scenes, ticks_scrolled(scenes, fraction)) {
     some((at, _)) => is_in_scene(result, at)
@@ -129,7 +130,8 @@ pub fn frame_at(scenes: [Scene], playhead: F64) -> Frame {
 // The frame that's shown is of the scene whose stretch of the poster has been scrolled to.
 pub proof fn shows_the_scene_scrolled_to(scenes: [Scene], fraction: F64, at: Size) {
   require at < scenes.size <= most_scenes
-  require ticks_in(scenes[..at]) <= ticks_scrolled(scenes, fraction) < ticks_in(scenes[..at + 1])
+  require ticks_in(scenes[..at]) <= ticks_scrolled(scenes, fraction)
+  require at == scenes.size - 1 or ticks_scrolled(scenes, fraction) < ticks_in(scenes[..at + 1])
   claim frame_at(scenes, playhead_at(scenes, fraction)).scene == scenes[at]
 }
 
