@@ -1,6 +1,6 @@
 import test_tabs { BrowserTab, css, open_tab, wait }
 import ./rules/bill { Bill }
-import ./rules/show { Move, scenes_of }
+import ./rules/show { Move, Scene, scenes_of }
 import ./rules/timeline
 
 // Most tests watch seed 1, whose first prices are 2s 10d, 1s 8d and 9d, and which has 16 lines.
@@ -15,14 +15,19 @@ pub fn scroll_to(tab: BrowserTab, move: Move, priced: Int, progress: F64 = 0.5, 
   scenes = scenes_of(Bill(seed))
   at = scenes.find_where(scene => scene.move == move and scene.priced == priced)
     else panic("no such scene")
-  lengths = scenes.map(scene => F64(timeline.length(scene)))
-  windows = (lengths[..at].sum() + progress * lengths[at]) / 100.0
-  scroll(tab, tab.bounding_box(css("#show")).y + windows * tab.bounding_box(css("#pinned")).height)
+  scroll(tab, distance_to(tab, scenes, at, progress))
 }
 
-pub fn scroll(tab: BrowserTab, pixels: F64) {
+// Returns how many pixels there are to scroll, to be this far through a scene.
+pub fn distance_to(tab: BrowserTab, scenes: [Scene], at: Int, progress: F64) -> F64 {
+  lengths = scenes.map(scene => F64(timeline.length(scene)))
+  windows = (lengths[..at].sum() + progress * lengths[at]) / 100.0
+  tab.bounding_box(css("#show")).y + windows * tab.bounding_box(css("#pinned")).height
+}
+
+pub fn scroll(tab: BrowserTab, pixels: F64, pause: Duration = 3s) {
   tab.scroll_by(css("html"), 0.0, pixels.round())
-  wait(3s)
+  wait(pause)
 }
 
 // Counts the elephants, strongmen and pennies that are drawn in the ring.

@@ -1,5 +1,6 @@
-import test_tabs { BrowserTab, css, open_tab, wait }
-import ./helpers { head_count, open_show, scoreboard, scroll, scroll_to, writing_in }
+import test_tabs { BoundingBox, BrowserTab, css, open_tab, wait }
+import ./helpers { distance_to, head_count, open_show, scoreboard, scroll, scroll_to, writing_in }
+import ./rules/show { Move, Scene }
 
 with test_tabs
 
@@ -85,6 +86,67 @@ test "scrolling back to the middle of a tumble finds everyone where they were" {
   expect tab.bounding_boxes(performers) != places
   scroll(tab, -9000.0)
   expect tab.bounding_boxes(performers) == places and tab.screen() == words
+}
+
+data Snapshot { at: Int, progress: F64, boxes: List<BoundingBox>, words: List<Text> }
+
+// Scrolls down through these scenes and back up, and returns those that were different on the way
+// back.
+fn scenes_not_undone(
+  tab: BrowserTab,
+  scenes: [Scene],
+  stops: [Int],
+  shapes: Str,
+  pause: Duration,
+) -> List<Int> {
+  var snapshots = List<Snapshot>(), changed = List<Int>()
+  for at in stops {
+    progress = [0.213, 0.467, 0.709, 0.883][at % 4]
+    scroll(tab, distance_to(tab, scenes, at, progress), pause: pause)
+    snapshots.push(Snapshot {
+      at,
+      progress,
+      boxes: tab.bounding_boxes(shapes),
+      words: tab.texts(css("#pinned")),
+    })
+  }
+
+  // A ring that never moved would be the same on the way back too.
+  for at in 1..snapshots.size { expect snapshots[at].boxes != snapshots[at - 1].boxes }
+
+  scroll(tab, 99_999.0, pause: pause)
+  for seen in reverse snapshots {
+    scroll(tab, distance_to(tab, scenes, seen.at, seen.progress), pause: pause)
+    if tab.bounding_boxes(shapes) != seen.boxes or tab.texts(css("#pinned")) != seen.words {
+      changed.push(seen.at)
+    }
+  }
+
+  changed
+}
+
+test "scrolling back through every scene finds each shape in the ring and the bill where it was" {
+  set_time_limit(5m)
+  number = each(1, 9963)
+  show = scenes_of(Bill(number))
+  stops = List.filled_by(show.size, at => at).filter(at => show[at].move != :enter)
+  tab = open_show(seed: number)
+  tab.set_reduced_motion(true)
+  expect scenes_not_undone(tab, show, stops, css("#pinned *"), 300ms) == []
+}
+
+test "gliding back undoes every kind of move" {
+  set_time_limit(5m)
+  show = scenes_of(Bill(40))
+  stops = Move.all
+    .filter(move => move != :enter)
+    .map(move => show.find_last_where(scene => scene.move == move) else panic("no such scene"))
+    .sorted()
+
+  // A worried performer shivers by the clock, and not by the scroll bar. Reduced motion stills
+  // that, so the test above compares those too.
+  shapes = css("#pinned :not(.worried, .worried *, :has(.worried))")
+  expect scenes_not_undone(open_show(seed: 40), show, stops, shapes, 3s) == []
 }
 
 test "with reduced motion, the ring cuts straight to where it's scrolled" {
