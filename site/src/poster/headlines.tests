@@ -9,3 +9,22 @@ test "every line has its headline, which can be set in wood type" (seed: Int) {
     for letter in headline.big_words.join(" ").upper_ascii().chars { expect block(letter).0 > 0.0 }
   }
 }
+
+test "each ware's headline starts where the ware is called, and the last ends with the show" (
+  seed: Int,
+) {
+  bill = Bill(seed)
+  var calls = List<Int>(), show_length = 0
+  for scene in scenes_of(bill) {
+    if scene.move is :call | :remember { calls.push(show_length) }
+    show_length += timeline.length(scene)
+  }
+
+  var starts = List<Int>(), poster_length = 0
+  for headline in headlines(bill, scenes_of(bill)) {
+    if headline.purchase is not none { starts.push(poster_length) }
+    poster_length += headline.length
+  }
+
+  expect starts == calls and poster_length == show_length
+}

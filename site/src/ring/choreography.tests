@@ -1,5 +1,5 @@
 import ../rules/bill { Bill }
-import ../rules/show { scenes_of }
+import ../rules/show { Scene, scenes_of }
 
 fn poses(frame: Frame) -> List<Pose> { frame.cast().map(role => pose_of(role, frame)) }
 
@@ -24,6 +24,44 @@ test "once they've run in, nobody who is counted is out of sight" {
     for step in 0..=10 {
       for pose in poses(Frame { scene, progress: F64(step) / 10.0 }) {
         expect 40.0 < pose.x < 770.0 and 90.0 < pose.y < 820.0 and pose.scale > 0.25
+      }
+    }
+  }
+}
+
+// Returns each different scene in the shows that the page picks for itself.
+fn repertoire() -> Set<Scene> {
+  var scenes = Set<Scene>()
+  for seed in 0..10_000 {
+    // No pose depends on how many lines are priced.
+    for scene in scenes_of(Bill(seed)) { scenes.add(Scene { ..scene, priced: 0 }) }
+  }
+
+  scenes
+}
+
+test "in ten thousand shows, each scene ends with every coin on stage and clear of the others" {
+  set_time_limit(2m)
+  for scene in repertoire() {
+    ending = poses(Frame { scene, progress: 1.0 })
+    for at, pose in ending {
+      expect 40.0 < pose.x < 770.0 and 90.0 < pose.y < 820.0 and pose.scale > 0.5
+
+      // A penny's coin is 34 across.
+      expect ending[..at].all(other => distance(pose, other) >= 34.0)
+    }
+  }
+}
+
+test "nobody jumps in the middle of a scene" {
+  set_time_limit(2m)
+  for scene in scenes_of(Bill(each(1, 40, 9963))) {
+    for step in 0..500 {
+      now = Frame { scene, progress: F64(step) / 500.0 }
+      next = Frame { scene, progress: F64(step + 1) / 500.0 }
+      staying = next.cast()
+      for role in now.cast().filter(role => staying.has(role)) {
+        expect distance(pose_of(role, now), pose_of(role, next)) < 15.0
       }
     }
   }

@@ -7,3 +7,25 @@ expect in_words(24) == "two shillings"
 expect in_words(28) == "two and fourpence"
 expect in_words(30) == "half a crown"
 expect in_words(239) == "nineteen and elevenpence"
+
+// Returns what a customer would take these words to mean, in pence.
+fn as_heard(words: Str) -> Int {
+  match words.split(' ').list() {
+    ["half", "a", "crown"] => 30
+    ["one" | "a", "penny"] => 1
+    ["tuppence"] => 2
+    [pence] => number(pence.strip_suffix("pence") else panic("those aren't pence"))
+    [shillings, "shilling" | "shillings"] => 12 * number(shillings)
+    [shillings, "and", ..] => 12 * number(shillings) + as_heard(words[shillings.size + 5..])
+    else => panic("that's not a price")
+  }
+}
+
+fn number(word: Str) -> Int {
+  counting = "one two three four five six seven eight nine ten eleven twelve thirteen fourteen fifteen sixteen seventeen eighteen nineteen"
+  1 + (counting.split(' ').list().find(word) else panic("that's not a number"))
+}
+
+test "every price is heard as what it is" {
+  for price in 1..240 { expect as_heard(in_words(price)) == price }
+}

@@ -1,0 +1,14 @@
+import ../rules/show { scenes_of }
+
+test "the grocer calls each line's price, and then the sum so far" (seed: Int) {
+  bill = Bill(seed)
+  var script = List<(Text, Text)>(), sum = 0
+  for line in bill.lines[..bill.lines.size - 1] {
+    sum += line.price
+    script.push(("For the {line.ware.name},", "{money.in_words(line.price)}!"))
+    if sum < 239 { script.push(("Which makes", "{money.in_words(sum)}!")) }
+  }
+
+  spoken = scenes_of(bill).filter(scene => scene.move is :call | :pose)
+  expect spoken.map(scene => grocers_cry(bill, Frame { scene, progress: 0.5 })) == script
+}
