@@ -1,0 +1,147 @@
+// Opens the built site in Chromium. A page test can save a screenshot but can't read one, so the
+// scripts that judge pixels drive the browser themselves, over its DevTools pipe.
+import { spawn } from "node:child_process"
+import { once } from "node:events"
+import { mkdtemp, readFile, rm } from "node:fs/promises"
+import { createServer } from "node:http"
+import { tmpdir } from "node:os"
+import { extname, join } from "node:path"
+import { decodePng } from "./picture.mjs"
+
+export const laptop = { width: 1280, height: 800, deviceScaleFactor: 1, mobile: false }
+export const phone = { width: 390, height: 800, deviceScaleFactor: 2, mobile: true }
+
+const contentTypes = { ".html": "text/html", ".js": "text/javascript", ".svg": "image/svg+xml" }
+
+// Runs `steps` with a tab, and then stops the browser and the server.
+export async function withTab(steps) {
+  const server = await serve(process.env.SITE)
+  const profile = await mkdtemp(join(tmpdir(), "penny-"))
+  const chromium = launch(profile)
+  const closed = once(chromium, "close")
+  try {
+    await steps(new Tab(connect(chromium), `http://127.0.0.1:${server.address().port}`))
+  } finally {
+    chromium.kill()
+    await closed
+    server.close()
+    await rm(profile, { recursive: true, force: true, maxRetries: 5 })
+  }
+}
+
+async function serve(site) {
+  const server = createServer(async (request, response) => {
+    const { pathname } = new URL(request.url, "http://127.0.0.1")
+    const file = join(site, pathname === "/" ? "index.html" : pathname)
+    const body = await readFile(file).catch(() => null)
+    if (body === null) return response.writeHead(404).end()
+    response.writeHead(200, { "content-type": contentTypes[extname(file)] }).end(body)
+  })
+  await once(server.listen(0, "127.0.0.1"), "listening")
+  return server
+}
+
+function launch(profile) {
+  const flags = ["--headless", "--remote-debugging-pipe", `--user-data-dir=${profile}`]
+  flags.push("--disable-background-networking", "--disable-dev-shm-usage", "--disable-gpu")
+
+  // Chromium has no sandbox for root. It's only given this project's own page.
+  if (process.getuid?.() === 0) flags.push("--no-sandbox")
+  const stdio = ["ignore", "ignore", "ignore", "pipe", "pipe"]
+  return spawn(process.env.CHROME_PATH ?? "chromium", flags, { stdio })
+}
+
+// Returns a function that sends a command and gives its result. Each message ends in a zero byte.
+function connect(chromium) {
+  const waiting = new Map()
+  let lastId = 0
+  let unread = ""
+  chromium.stdio[4].setEncoding("utf8").on("data", chunk => {
+    const messages = (unread + chunk).split("\0")
+    unread = messages.pop()
+    for (const { id, result, error } of messages.map(message => JSON.parse(message))) {
+      if (error) waiting.get(id)?.reject(new Error(error.message))
+      else waiting.get(id)?.resolve(result)
+      waiting.delete(id)
+    }
+  })
+  chromium.on("close", () => waiting.forEach(call => call.reject(new Error("Chromium quit"))))
+
+  return (method, params, sessionId) => new Promise((resolve, reject) => {
+    waiting.set(++lastId, { resolve, reject })
+    chromium.stdio[3].write(JSON.stringify({ id: lastId, method, params, sessionId }) + "\0")
+  })
+}
+
+class Tab {
+  constructor(sendToBrowser, origin) {
+    this.sendToBrowser = sendToBrowser
+    this.origin = origin
+  }
+
+  send(method, params) {
+    return this.sendToBrowser(method, params, this.session)
+  }
+
+  // With reduced motion the ring cuts to where it's scrolled, and holds still to be photographed.
+  async open(seed, device, motion = "reduce") {
+    const { targetId } = await this.sendToBrowser("Target.createTarget", { url: "about:blank" })
+    const attached = await this.sendToBrowser("Target.attachToTarget", { targetId, flatten: true })
+    this.session = attached.sessionId
+    await this.send("Emulation.setDeviceMetricsOverride", device)
+    await this.setMotion(motion)
+    await this.send("Page.navigate", { url: `${this.origin}/?seed=${seed}` })
+    await this.run(async () => {
+      while (!document.querySelector(".stage")) await new Promise(requestAnimationFrame)
+    })
+  }
+
+  setMotion(value) {
+    const features = [{ name: "prefers-reduced-motion", value }]
+    return this.send("Emulation.setEmulatedMedia", { features })
+  }
+
+  // Calls `code` in the page.
+  async run(code, ...values) {
+    const { result, exceptionDetails } = await this.send("Runtime.evaluate", {
+      expression: `(${code})(...${JSON.stringify(values)})`,
+      awaitPromise: true,
+      returnByValue: true,
+    })
+    if (exceptionDetails) throw new Error(exceptionDetails.exception.description)
+    return result.value
+  }
+
+  async photograph() {
+    const { data } = await this.send("Page.captureScreenshot", { optimizeForSpeed: true })
+    return decodePng(Buffer.from(data, "base64"))
+  }
+
+  // Photographs the page as it would be if these elements weren't painted.
+  async photographWithout(selector) {
+    await this.run(selector => {
+      const sheet = new CSSStyleSheet()
+      sheet.replaceSync(`${selector} { visibility: hidden !important }`)
+      document.adoptedStyleSheets.push(sheet)
+    }, selector)
+    const picture = await this.photograph()
+    await this.run(() => void document.adoptedStyleSheets.pop())
+    return picture
+  }
+
+  // Returns each match's text, its box in a photograph's pixels, and the boxes of its `parts`.
+  find(selector, parts) {
+    return this.run((selector, parts) => {
+      const boxOf = element => {
+        const { x, y, width, height } = element.getBoundingClientRect()
+        const scale = devicePixelRatio
+        return { x: x * scale, y: y * scale, width: width * scale, height: height * scale }
+      }
+      return [...document.querySelectorAll(selector)].map(element => ({
+        text: element.textContent,
+        box: boxOf(element),
+        parts: [...element.querySelectorAll(parts)].map(boxOf),
+      }))
+    }, selector, parts)
+  }
+}
