@@ -45,6 +45,9 @@ function launch(profile) {
   const flags = ["--headless", "--remote-debugging-pipe", `--user-data-dir=${profile}`]
   flags.push("--disable-background-networking", "--disable-dev-shm-usage", "--disable-gpu")
 
+  // Without this, an emulated screen's drawings snap to whole CSS pixels, away from their boxes.
+  flags.push("--force-device-scale-factor=4")
+
   // Chromium has no sandbox for root. It's only given this project's own page.
   if (process.getuid?.() === 0) flags.push("--no-sandbox")
   const stdio = ["ignore", "ignore", "ignore", "pipe", "pipe"]
