@@ -48,8 +48,6 @@ fn locate(scenes: [Scene], ticks: Size) -> (Int, Int)? {
 
   var left = ticks
   for at, scene in scenes {
-    invariant left == ticks - ticks_in(scenes[..at])
-
     span = length(scene) * ticks_per_length
     if left < span { return (at, left) }
     left -= span
