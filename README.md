@@ -13,6 +13,7 @@ It's written in Stet, whose pages are experimental, and has been tried only in C
     stet run --watch    # serves it at http://127.0.0.1:8080, and needs Node 22.15 or later
     stet prove          # proves the claims
     stet test           # runs the tests, which need Chromium
+    stet test --scripts # also judges photographs of the built page
     stet release        # writes the site to site/dist
 
 ## Its rules
@@ -23,28 +24,54 @@ column when the ring does, so just before a tumble they may read 3s 18d.
 
 These are **proved**, for every seed:
 
-- The last line is a penny box of matches, and the lines before it come to exactly 19s 11d.
+- A bill and its scenes always get made, without a panic.
+- A bill opens with tea, bacon and candles, and repeats no ware. The last line is a penny box of
+  matches, and the lines before it come to exactly 19s 11d.
 - Every price is within the range that's listed for its ware. The ranges are a rough guess at the
   1930s, and weren't checked against a source.
-- At every instant, even in a tumble, the list of who is in the ring is worth the running total.
-- The show starts with an empty ring and ends with the elephant alone. Each scene starts with the
-  company that the last one left.
-- Whenever the show is at its trembling pose or at the customer's remembering, nineteen shillings
-  and eleven pennies are up, and nobody else is in the ring.
-- The scene that's looked up for a scroll position is never an entrance, in which a price would be
-  half in the ring.
+- At every instant, even in a tumble, the list of who is in the ring is worth the prices that have
+  ink on the bill. The three figures for the board and the bill's total count the heads on that list.
+- The wares are called in the bill's order. Each price runs in straight after its call, and has no
+  ink until then.
+- Before a ware is called, everyone has climbed and every twelve pennies have tumbled. A tumble
+  turns exactly twelve pennies into one shilling. Each scene starts with the company that the last
+  one left.
+- Every show ends in the same way: the trembling, the remembering, the last penny's entrance, the
+  ladder, the two tumbles and the ovation. At the first two of those, nineteen shillings and eleven
+  pennies are up, and nobody else is in the ring.
+- Every scene but an entrance has its own stretch of scrolling, and the frame for a position in that
+  stretch is of that scene. No position's frame has a price half in the ring or half written.
+- The frame for the top has an empty ring and a blank bill. The one for the bottom has the elephant
+  alone and the whole bill.
+- Each step of a glide moves toward the scroll position, and never past it.
+
+**The proofs stop** at the edge of rules/. They start from a seed and the fraction that's been
+scrolled, and end at the lists of performers and of entries on the bill. rules/promises.stet joins
+them up by making the same calls as performance.stet, so keep those two alike.
 
 These are **only tested**:
 
-- Making a bill and its scenes always finishes. The proofs are about the results when it does.
-- The page draws the performers on that list, all within the stage. Wherever scrolling pauses, they
-  match the handwritten prices and the board. The grocer and the headlines give the right prices.
-- The ring glides to the scene that was looked up, and stops there.
-- Scrolling back undoes every move, and nobody jumps between one scene and the next.
-- Every show has the same finale, from the trembling to the ovation.
-- Seeds 0 to 9,999, which include all that the page draws for itself, make different bills. A bill
-  opens with tea, bacon and candles, and repeats no ware.
+- The page measures the scrolling, makes those calls, and glides to rest at the right point of the
+  scene.
+- The performers can be seen, each coin is lettered with its worth, and all thirty tremble at
+  19s 11d. This is judged from photographs of seed 1, at each call, after each entrance and through
+  the finale, and at some of those on a phone's screen. In the middle of a leap, a climb or a tumble,
+  one performer may pass in front of another.
+- The bill, the board and the headlines look like the right figures and letters. They're read from
+  photographs of seed 1, by their likeness to the drawings in test/specimens. That leaves out the
+  handwritten w, and the wood type's J, Q, X, Z and £.
+- Wherever scrolling pauses, the performers that are drawn match the bill and the board (seed 40).
+- Scrolling back puts every shape in the ring and on the bill where it was. That's compared in every
+  scene of two seeds with reduced motion, and in every kind of move of a third with gliding.
+  Entrances are left out, since scrolling can't stop in one. A worried performer's shiver follows
+  the clock, so scrolling doesn't undo it.
+- Nobody jumps, within a scene or between two. In seeds 0 to 9,999, which include all that the page
+  draws for itself, each scene ends with every coin on stage and apart, and no two bills are the same.
+- The grocer and the headlines give the right prices, and each headline arrives with its ware.
 - The buttons, the address, reduced motion, and the layout at five sizes of window.
+
+These are **checked at run time**, where the page calls the rules: the playhead is a number, and a
+frame has called no more lines than its bill has. The alphabets panic at a character that they lack.
 
 ## The code
 
@@ -55,6 +82,9 @@ Everything in the ring is a function of the seed and one number, the playhead. I
 - poster/ has the title, the headlines and the encore, and paper.stet has the handwritten bill.
 - lettering/ has the wood type and the grocer's hand, both drawn as SVG paths for this page.
 - performance.stet follows the address and the scroll bar, and autoplay.stet is the Play button.
+
+test/ has the scripts that judge photographs. They're in JavaScript, since a page test can't read a
+screenshot's pixels, and they need only Node and `chromium`, on the PATH or at CHROME_PATH.
 
 Of Stet's parts it uses the look and icons. The bill doesn't use extra/data_table, which is for
 sorting, filtering and selecting: this one is a drawing of a sheet of paper, whose lines are inked a
