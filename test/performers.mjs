@@ -4,7 +4,7 @@
 import assert from "node:assert/strict"
 import { laptop, phone, withTab } from "./lib/browser.mjs"
 import { difference } from "./lib/picture.mjs"
-import { everyStop, finale, scrollTo, someStops } from "./lib/stops.mjs"
+import { everyStop, finale, midMoves, scrollTo, someStops } from "./lib/stops.mjs"
 
 const anyPerformer = ".stage :is(.pound, .shilling, .penny)"
 const costumes = [[".pound", "£1"], [".shilling", "1s"], [".penny", "1d"]]
@@ -54,7 +54,7 @@ async function countTremblers(tab) {
 }
 
 await withTab(async tab => {
-  for (const [device, stops] of [[phone, someStops], [laptop, everyStop]]) {
+  for (const [device, stops] of [[phone, someStops], [laptop, [...midMoves, ...everyStop]]]) {
     await tab.open(1, device)
     for (const stop of stops) {
       const where = `${stop.name}, ${device.width} wide`

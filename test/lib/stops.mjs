@@ -29,6 +29,13 @@ export const finale = [
   { name: "the end", line: 15, past: 740, priced: 16, company: [1, 0, 0] },
 ]
 
+// These catch the company on the move, before any of the line's pennies have tumbled.
+export const midMoves = [
+  { ...stopsAt(0)[1], name: "the tea's pennies are climbing", past: 108 },
+  { ...stopsAt(6)[1], name: "the coffee's shillings are passing the tower", past: 63 },
+  { ...stopsAt(8)[1], name: "the eggs' shilling is passing the pyramid", past: 62 },
+]
+
 export const everyStop = [...bill.slice(0, -1).flatMap((_, line) => stopsAt(line)), ...finale]
 export const someStops = [...stopsAt(1), ...stopsAt(10), ...finale]
 
