@@ -1,5 +1,7 @@
 import ../rules/bill { Bill }
+import ../rules/company { Company }
 import ../rules/show { Scene, scenes_of }
+import ../rules/wares { Ware }
 
 fn poses(frame: Frame) -> List<Pose> { frame.cast().map(role => pose_of(role, frame)) }
 
@@ -49,6 +51,60 @@ test "in ten thousand shows, each scene ends with every coin on stage and clear 
 
       // A penny's coin is 34 across.
       expect ending[..at].all(other => distance(pose, other) >= 34.0)
+    }
+  }
+}
+
+// Returns the performers whose coins are off the stage, or lie over another's.
+fn hard_to_count(frame: Frame) -> List<Role> {
+  var found = List<Role>(), coins = List<(Pose, F64)>()
+  for role in frame.cast() {
+    pose = pose_of(role, frame)
+    radius = pose.scale * if role.troupe.pence_each == 1 { 17.0 } else { 28.0 }
+    is_on_stage = 40.0 < pose.x < 770.0 and 90.0 < pose.y < 820.0
+    is_clear = coins.all(((other, reach)) => distance(pose, other) >= radius + reach)
+    if not is_on_stage or not is_clear { found.push(role) }
+    coins.push((pose, radius))
+  }
+
+  found
+}
+
+test "wherever a show pauses between tumbles, no coin covers another" (seed: Int, step: u8) {
+  for scene in scenes_of(Bill(seed)) {
+    if scene.move is :enter | :tumble | :grand_tumble { continue }
+    expect hard_to_count(Frame { scene, progress: F64(step) / 255.0 }) == []
+  }
+}
+
+// Returns every climb and every leap that a price can call for, with as many others in the way as
+// there can be short of a pound.
+fn crowded_scenes() -> List<Scene> {
+  most_shillings = Ware.all.map(ware => ware.high / 12).max() else panic("the shop is empty")
+  var scenes = List<Scene>()
+  for tower in 0..12 {
+    for waiting_pence in 1..12 {
+      before = Company { pyramid: (239 - tower - waiting_pence) / 12, tower, waiting_pence }
+      scenes.push(Scene { move: :climb, priced: 0, before, after: before.with_pence_up() })
+    }
+
+    for waiting_shillings in 1..=most_shillings {
+      for pyramid in 0..20 - waiting_shillings {
+        waiting_pence = min(11, 239 - tower - 12 * (pyramid + waiting_shillings))
+        before = Company { pyramid, tower, waiting_shillings, waiting_pence }
+        scenes.push(Scene { move: :mount, priced: 0, before, after: before.with_shillings_up() })
+      }
+    }
+  }
+
+  scenes
+}
+
+test "every climb and every leap keeps clear of the crowd, all the way" {
+  set_time_limit(2m)
+  for scene in crowded_scenes() {
+    for step in 0..=200 {
+      expect hard_to_count(Frame { scene, progress: F64(step) / 200.0 }) == []
     }
   }
 }
