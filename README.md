@@ -54,9 +54,11 @@ These are **only tested**:
 - The page measures the scrolling, makes those calls, and glides to rest at the right point of the
   scene.
 - The performers can be seen, each coin is lettered with its worth, and all thirty tremble at
-  19s 11d. This is judged from photographs of seed 1, at each call, after each entrance and through
-  the finale, and at some of those on a phone's screen. In the middle of a leap, a climb or a tumble,
-  one performer may pass in front of another.
+  19s 11d. This is judged from photographs of seed 1, at each call, after each entrance, in three
+  leaps and climbs and through the finale, and at some of those on a phone's screen.
+- Wherever scrolling pauses between tumbles, every coin is on stage and none lies over another,
+  though a limb may. That's tried at 200 steps of every leap and climb that a price can call for.
+  In a tumble, which lasts until the new strongman has landed, one performer may hide another.
 - The bill, the board and the headlines look like the right figures and letters. They're read from
   photographs of seed 1, by their likeness to the drawings in test/specimens. That leaves out the
   handwritten w, and the wood type's J, Q, X, Z and £.

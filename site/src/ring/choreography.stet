@@ -38,14 +38,10 @@ fn sway(pose: Pose, lean: F64) -> Pose {
 }
 
 fn waiting_penny(place: Int, frame: Frame) -> Pose {
-  Frame { scene, progress } = frame
   mark = marks.in_penny_queue(place)
-  climbers = scene.after.tower - scene.before.tower
-  match scene.move {
+  match frame.scene.move {
     :enter => run_in(mark, frame)
-    :climb if place < climbers =>
-      climb(mark, scene.before.tower + place, in_turn(progress, place, climbers))
-    :climb => mark.run(marks.in_penny_queue(place - climbers), phase(progress, 0.6, 1.0), 2)
+    :climb => climb(place, frame)
     else => mark
   }
 }
@@ -55,7 +51,20 @@ fn waiting_shilling(place: Int, frame: Frame) -> Pose {
   mark = marks.in_shilling_queue(place)
   if frame.scene.move == :enter { return run_in(mark, frame) }
   part = in_turn(frame.progress, place, before.waiting_shillings)
-  mark.somersault(marks.in_pyramid(before.pyramid + place), part, 270.0)
+  vault(mark, marks.in_pyramid(before.pyramid + place), part)
+}
+
+// A strongman springs up beside the tower, somersaults through the gap that it makes for him, and
+// drops onto his mark from above. That way he passes in front of nobody.
+fn vault(start: Pose, mark: Pose, part: F64) -> Pose {
+  gap = marks.gap_in_tower
+  pose = if part < 0.45 {
+    start.curve(Pose { ..gap, x: marks.vault_x }, gap, phase(part, 0.0, 0.45))
+  } else {
+    gap.curve(Pose { ..gap, x: mark.x }, mark, phase(part, 0.45, 1.0))
+  }
+
+  pose.head_over_heels(part)
 }
 
 // The whole price runs on in file, from just beyond the right of the stage.
@@ -70,17 +79,30 @@ fn in_turn(progress: F64, place: Int, count: Int) -> F64 {
   phase(progress, 0.1 + interval * F64(place), 1.0 - interval * F64(count - 1 - place))
 }
 
-// A penny runs to the tower, scrambles up its side, and flips onto the top.
-fn climb(start: Pose, place: Int, part: F64) -> Pose {
-  top = marks.in_tower(place)
-  foot = Pose { x: top.x - 36.0, y: marks.in_tower(0).y + 20.0 }
-  shoulder = Pose { ..foot, y: top.y + 20.0 }
-  if part < 0.3 { return start.run(foot, phase(part, 0.0, 0.3), 2) }
-  if part < 0.75 {
-    return foot.run(shoulder, phase(part, 0.3, 0.75), (place + 1) / 2)
+// The queue files up to the tower, and those who have room scramble up its side and flip onto the
+// top. They set off a beat apart and all move one place in a beat, so nobody catches anyone up.
+fn climb(place: Int, frame: Frame) -> Pose {
+  Frame { scene, progress } = frame
+  climbers = scene.after.tower - scene.before.tower
+  last_landing = scene.before.tower + 3 * climbers
+  beat = phase(progress, 0.1, 1.0) * F64(last_landing) - F64(place)
+
+  places_forward = min(place, climbers)
+  front = marks.in_penny_queue(place - places_forward)
+  at_front = F64(places_forward)
+  if place > 0 and (beat < at_front or place >= climbers) {
+    return marks.in_penny_queue(place)
+      .run(front, phase(beat, 0.0, at_front), (places_forward + 1) / 2)
   }
 
-  shoulder.somersault(top, phase(part, 0.75, 1.0), 34.0)
+  level = scene.before.tower + place
+  shoulder = marks.beside_tower(level)
+  at_shoulder = at_front + F64(level + 1)
+  if beat < at_shoulder {
+    return front.run(shoulder, phase(beat, at_front, at_shoulder), level / 2 + 1)
+  }
+
+  shoulder.somersault(marks.in_tower(level), phase(beat, at_shoulder, at_shoulder + 2.0), 34.0)
 }
 
 pub fn star(frame: Frame) -> Pose {
@@ -101,8 +123,14 @@ pub fn star(frame: Frame) -> Pose {
 
 fn tower_penny(role: Role, frame: Frame) -> Pose {
   mark = if is_star(role, frame) { marks.star_on_top } else { marks.in_tower(role.place) }
-  if frame.scene.move != :tumble { return mark }
-  whirl(mark, marks.pence_hub, 125.0, F64(role.place) / 12.0, frame.progress)
+  match frame.scene.move {
+    :mount if role.place >= marks.pennies_below_gap => {
+      aloft = Pose { ..mark, y: mark.y - marks.gap_height, flourish: 1.0, tuck: 1.0 }
+      mark.slide(aloft, ease(hump(phase(frame.progress, 0.1, 1.0))))
+    }
+    :tumble => whirl(mark, marks.pence_hub, 125.0, F64(role.place) / 12.0, frame.progress)
+    else => mark
+  }
 }
 
 fn pyramid_shilling(place: Int, frame: Frame) -> Pose {

@@ -111,7 +111,7 @@ test "every climb and every leap keeps clear of the crowd, all the way" {
 
 test "nobody jumps in the middle of a scene" {
   set_time_limit(2m)
-  for scene in scenes_of(Bill(each(1, 40, 9963))) {
+  for scene in crowded_scenes() + [1, 40, 9963].flat_map(seed => scenes_of(Bill(seed))) {
     for step in 0..500 {
       now = Frame { scene, progress: F64(step) / 500.0 }
       next = Frame { scene, progress: F64(step + 1) / 500.0 }

@@ -3,11 +3,13 @@ import ./pose { Pose }
 
 pub const floor = 760.0
 pub const ladder_x = 722.0
+pub const vault_x = 765.0
 pub const wings = 840.0
 
 const star_scale = 0.66
 const front_of_ring = 826.0
 const tower_x = 640.0
+const climbing_x = tower_x - 40.0
 const penny_legs = 38.0
 const shilling_legs = 56.0
 
@@ -36,8 +38,15 @@ pub fn in_tower(place: Int) -> Pose {
   Pose { x: tower_x, y: floor - penny_legs - 51.0 * F64(place) }
 }
 
+pub fn beside_tower(place: Int) -> Pose { Pose { ..in_tower(place), x: climbing_x } }
+
+// The top of a tall tower jumps, to let a strongman through on his way to the pyramid.
+pub const pennies_below_gap = 7
+pub const gap_height = 116.0
+pub const gap_in_tower = Pose { x: tower_x, y: in_tower(pennies_below_gap).y - 32.0 }
+
 pub fn in_penny_queue(place: Int) -> Pose {
-  Pose { x: tower_x - 30.0 - 41.0 * F64(place), y: front_of_ring - penny_legs }
+  Pose { x: climbing_x - 41.0 * F64(place), y: front_of_ring - penny_legs }
 }
 
 pub fn in_shilling_queue(place: Int) -> Pose {

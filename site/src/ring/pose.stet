@@ -50,6 +50,11 @@ pub fn Pose.slide(self, to: Pose, part: F64) -> Pose {
   }
 }
 
+// Sets off toward `corner`, and rounds it to arrive at `to`.
+pub fn Pose.curve(self, corner: Pose, to: Pose, part: F64) -> Pose {
+  @slide(corner, part).slide(corner.slide(to, part), part)
+}
+
 pub fn Pose.run(self, to: Pose, part: F64, paces: Int) -> Pose {
   pose = @slide(to, part)
   stride = swing(part, paces)
@@ -58,5 +63,9 @@ pub fn Pose.run(self, to: Pose, part: F64, paces: Int) -> Pose {
 
 pub fn Pose.somersault(self, to: Pose, part: F64, height: F64) -> Pose {
   pose = @slide(to, part)
-  Pose { ..pose, y: pose.y - height * hump(part), degrees: -360.0 * ease(part), tuck: hump(part) }
+  Pose { ..pose, y: pose.y - height * hump(part) }.head_over_heels(part)
+}
+
+pub fn Pose.head_over_heels(self, part: F64) -> Pose {
+  Pose { ..self, degrees: -360.0 * ease(part), tuck: hump(part) }
 }
