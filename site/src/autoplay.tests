@@ -32,3 +32,14 @@ test "Play stops at the ovation, and starts over from there" {
   wait(2s)
   expect head_count(tab) == (0, 0, 0)
 }
+
+test "Play goes on to the elephant if the window grows on the way" {
+  tab = open_show()
+  tab.resize(1280, 800)
+  scroll_to(tab, :grand_tumble, 16, progress: 0.1)
+  tab.click("Play")
+  wait(1s)
+  tab.resize(1280, 1000)
+  wait(9s)
+  expect tab.is_visible("Play") and head_count(tab) == (1, 0, 0)
+}

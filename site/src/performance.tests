@@ -149,6 +149,15 @@ test "gliding back undoes every kind of move" {
   expect scenes_not_undone(open_show(seed: 40), show, stops, shapes, 3s) == []
 }
 
+test "a shorter window doesn't move the show on" {
+  tab = open_show()
+  tab.resize(1280, 800)
+  scroll_to(tab, :call, 9)
+  tab.resize(1280, 600)
+  wait(3s)
+  expect head_count(tab) == (0, 11, 11)
+}
+
 test "with reduced motion, the ring cuts straight to where it's scrolled" {
   tab = open_show()
   tab.set_reduced_motion(true)
