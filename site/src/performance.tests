@@ -1,4 +1,4 @@
-import test_tabs { BoundingBox, BrowserTab, css, open_tab, wait }
+import test_tabs { BoundingBox, BrowserTab, css, open_tab, role, wait }
 import ./helpers { distance_to, head_count, open_show, scoreboard, scroll, scroll_to, writing_in }
 import ./rules/show { Move, Scene }
 
@@ -156,6 +156,39 @@ test "a shorter window doesn't move the show on" {
   tab.resize(1280, 600)
   wait(3s)
   expect head_count(tab) == (0, 11, 11)
+}
+
+test "the show keeps its place through any change of window" {
+  set_time_limit(3m)
+  tab = open_show()
+  tab.set_reduced_motion(true)
+  for (move, priced) in [
+    (Move.overture, 0),
+    (:pose, 1),
+    (:pose, 9),
+    (:ladder, 16),
+    (:ovation, 16),
+  ] {
+    scroll_to(tab, move, priced)
+    words = tab.texts(css(".stage"))
+    for (width, height) in [(390, 800), (844, 390), (1920, 1080), (1000, 1080), (1280, 701)] {
+      tab.resize(width, height)
+      wait(500ms)
+      expect tab.texts(css(".stage")) == words and tab.bounding_box(css("#pinned")).y == 0.0
+    }
+  }
+}
+
+test "the title and the encore stay in view through any change of window" {
+  set_time_limit(2m)
+  (pixels, heading) = each((0.0, "The Astounding Final Penny"), (99_999.0, "Encore!"))
+  tab = open_show()
+  scroll(tab, pixels)
+  for (width, height) in [(1920, 1080), (1280, 800), (1280, 600), (1280, 1000)] {
+    tab.resize(width, height)
+    wait(500ms)
+    expect 0.0 <= tab.bounding_box(role(:heading, heading)).y < F64(height)
+  }
 }
 
 test "with reduced motion, the ring cuts straight to where it's scrolled" {
