@@ -1,6 +1,6 @@
 // A button that does the scrolling for you, until you take over.
 import icons { Icon }
-import page
+import ./scrolling
 
 const windows_a_second = 0.42
 
@@ -25,23 +25,23 @@ pub fn hear_key(key: Str) {
 task scroll_onward {
   run while @is_playing
 
-  show = page.rect("#show") else return
-  pinned = page.rect("#pinned") else return
-  start = scroll_top() + show.y
-  end = start + show.height - pinned.height
-  var top = if start < scroll_top() < end - 2.0 { scroll_top() } else { start }
+  var place = scrolling.place()
+  is_under_way = 0.0 < place.windows < place.end and place.pixels_from(place.end) > 2.0
+  var windows = if is_under_way { place.windows } else { 0.0 }
   var last_frame = await Window.next_frame()
-  while top < end {
-    Window.scroll("html", 0, top.to_int_clamped())
+  while windows < place.end {
+    scrolling.go_to(windows)
+    earlier = place
     now = await Window.next_frame()
+    place = scrolling.place()
 
-    // If the page isn't where it was put, someone has dragged the scroll bar.
-    if (scroll_top() - top).abs() > 3.0 { return stop() }
-    top += windows_a_second * pinned.height * min(now - last_frame, 250.0) / 1000.0
+    // If the page isn't where it was put, and wasn't resized, someone has dragged the scroll bar.
+    if not place.is_resized_since(earlier) and place.pixels_from(windows) > 3.0 { return stop() }
+    windows += windows_a_second * min(now - last_frame, 250.0) / 1000.0
     last_frame = now
   }
 
-  Window.scroll("html", 0, end.to_int_clamped())
+  scrolling.go_to(place.end)
   stop()
 }
 
@@ -51,5 +51,3 @@ task give_way {
   await Window.wait_for(["wheel", "touchmove"])
   stop()
 }
-
-fn scroll_top() -> F64 { page.rect("html").map(root => -root.y) else 0.0 }

@@ -1,9 +1,9 @@
 // The page's state, which is the seed in its address and how far the show has got.
-import page
 import router
 import ./rules/bill { Bill }
 import ./rules/show { scenes_of }
 import ./rules/timeline
+import ./scrolling
 
 // This is used if the address has no seed, or one that isn't a whole number.
 var spare_seed = random_seed()
@@ -50,16 +50,15 @@ task follow_scrolling {
 
   await next_draw()
   loop {
-    @scrolled = fraction_scrolled() else 0.0
+    place = scrolling.place()
+    @scrolled = place.fraction()
     await Window.wait_for(["scroll", "resize"])
-  }
-}
 
-// The show lasts for as long as the ring is pinned to the window.
-fn fraction_scrolled() -> F64? {
-  whole = try page.rect("#show")
-  pinned = try page.rect("#pinned")
-  (pinned.y - whole.y) / max(1.0, whole.height - pinned.height)
+    // The poster stretches with the window, while the browser keeps its place in pixels.
+    if scrolling.place().is_resized_since(place) and not place.is_at_top {
+      scrolling.go_to(place.windows)
+    }
+  }
 }
 
 task glide {
