@@ -35,3 +35,11 @@ test "the total carries one column at a time, and then the bill is paid" with te
   expect writing_in(tab, ".total") == ["total", "1", "-", "-"]
   expect tab.is_visible(css(".stamp"))
 }
+
+test "on a phone that's held sideways, the stamp leaves the pound in sight" with test_tabs {
+  tab = open_show()
+  tab.resize(844, 390)
+  scroll_to(tab, :ovation, 16)
+  pound = tab.bounding_box(css(".bill .total [aria-label=pounds] .handwriting"))
+  expect not tab.bounding_box(css(".bill .stamp")).overlaps(pound)
+}
