@@ -1,4 +1,4 @@
-import test_tabs { css }
+import test_tabs { css, wait }
 import ./helpers { open_show, scroll_to, writing_in }
 import ./lettering/pen_strokes { strokes }
 import ./rules/wares { Ware }
@@ -42,4 +42,21 @@ test "on a phone that's held sideways, the stamp leaves the pound in sight" with
   scroll_to(tab, :ovation, 16)
   pound = tab.bounding_box(css(".bill .total [aria-label=pounds] .handwriting"))
   expect not tab.bounding_box(css(".bill .stamp")).overlaps(pound)
+}
+
+test "at any size of window, the stamp is on the bill and clear of its figures" with test_tabs {
+  set_time_limit(2m)
+  tab = open_show()
+  tab.set_reduced_motion(true)
+  scroll_to(tab, :ovation, 16)
+  for width in [320, 390, 568, 844, 1440] {
+    for height in [320, 500, 568, 800, 1200] {
+      tab.resize(width, height)
+      wait(300ms)
+      stamp = tab.bounding_box(css(".bill .stamp"))
+      figures = tab.bounding_boxes(css(".bill :is([role=group], .total) .handwriting"))
+      expect stamp.overlaps(tab.bounding_box(css(".bill .total")))
+      expect (width, height, figures.count(figure => figure.overlaps(stamp))) == (width, height, 0)
+    }
+  }
 }
