@@ -64,10 +64,11 @@ ol, li { margin: 0; padding: 0; list-style: none; }
 
 .total > span { align-items: center; font-size: 1.1em; }
 
+/* It's placed from the right, to clear the money columns however wide the paper is. */
 .stamp {
   position: absolute;
   bottom: 0.25em;
-  left: 27%;
+  right: 3.9em;
   padding: 0.05em 0.3em 0.15em;
   border: 4px double;
   border-radius: 0.2em;
@@ -95,7 +96,7 @@ ol, li { margin: 0; padding: 0; list-style: none; }
   .folding { padding: 0.2em 0.8em 0.3em; rotate: 0.4deg; }
   .folding header, .folding .blank { display: none; }
   .folding .entry { flex: none; }
-  .folding .stamp { left: 46%; }
+  .folding .stamp { right: 5em; bottom: 0.1em; font-size: 1.15em; }
 
   .folding ol {
     display: flex;
