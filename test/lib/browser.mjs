@@ -104,6 +104,16 @@ class Tab {
     return this.send("Emulation.setEmulatedMedia", { features })
   }
 
+  // Forced colours are a high-contrast theme. This also reduces motion.
+  setColours(scheme, forced) {
+    const features = [
+      { name: "prefers-color-scheme", value: scheme },
+      { name: "forced-colors", value: forced },
+      { name: "prefers-reduced-motion", value: "reduce" },
+    ]
+    return this.send("Emulation.setEmulatedMedia", { features })
+  }
+
   // Calls `code` in the page.
   async run(code, ...values) {
     const { result, exceptionDetails } = await this.send("Runtime.evaluate", {

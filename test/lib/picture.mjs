@@ -51,6 +51,31 @@ export function difference(one, other) {
   }
 }
 
+// Returns a function that gives the most that two pictures differ in a box, as WCAG's contrast
+// ratio, which runs from 1 to 21.
+export function contrast(one, other) {
+  return box => {
+    let most = 1
+    for (let y = Math.ceil(box.y); y < box.y + box.height; y++) {
+      for (let x = Math.ceil(box.x); x < box.x + box.width; x++) {
+        const ratio = (luminance(one, x, y) + 0.05) / (luminance(other, x, y) + 0.05)
+        most = Math.max(most, ratio, 1 / ratio)
+      }
+    }
+
+    return most
+  }
+}
+
+function luminance({ width, pixels }, x, y) {
+  const linear = channel => {
+    const level = pixels[3 * (y * width + x) + channel] / 255
+    return level <= 0.04045 ? level / 12.92 : ((level + 0.055) / 1.055) ** 2.4
+  }
+
+  return 0.2126 * linear(0) + 0.7152 * linear(1) + 0.0722 * linear(2)
+}
+
 function overlap(pixel, start, length) {
   return Math.min(pixel + 1, start + length) - Math.max(pixel, start)
 }
