@@ -7,3 +7,8 @@
   stroke-linecap: round;
   stroke-linejoin: round;
 }
+
+/* A high-contrast theme recolours the paper, but leaves a drawing's strokes alone. */
+@media (forced-colors: active) {
+  .handwriting { stroke: CanvasText; }
+}
