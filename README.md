@@ -31,8 +31,9 @@ These are **proved**, for every seed:
   1930s, and weren't checked against a source.
 - At every instant, even in a tumble, the list of who is in the ring is worth the prices that have
   ink on the bill. The three figures for the board and the bill's total count the heads on that list.
+  It has one performer for each filled place in the tower, the pyramid and the queues.
 - The wares are called in the bill's order. Each price runs in straight after its call, and has no
-  ink until then.
+  ink until then. The ware's name is written by the end of its call.
 - Before a ware is called, everyone has climbed and every twelve pennies have tumbled. A tumble
   turns exactly twelve pennies into one shilling. Each scene starts with the company that the last
   one left.
@@ -40,7 +41,8 @@ These are **proved**, for every seed:
   ladder, the two tumbles and the ovation. At the first two of those, nineteen shillings and eleven
   pennies are up, and nobody else is in the ring.
 - Every scene but an entrance has its own stretch of scrolling, and the frame for a position in that
-  stretch is of that scene. No position's frame has a price half in the ring or half written.
+  stretch is of that scene, and as far through it. No position's frame has a price half in the ring
+  or half written.
 - The frame for the top has an empty ring and a blank bill. The one for the bottom has the elephant
   alone and the whole bill.
 - Each step of a glide moves toward the scroll position, and never past it.

@@ -22,6 +22,12 @@ pub data Role { troupe: Troupe, place: Int }
 pub data Frame { scene: Scene, progress: F64 } where 0.0 <= progress <= 1.0
 
 pub fn Frame.company(self) -> Company {
+  // A tumble starts with the many, and ends with the one.
+  claim result == @scene.before or result == @scene.after
+  claim if @scene.move is :tumble | :grand_tumble {
+    (@progress > 0.0 or result == @scene.before) and (@progress < 1.0 or result == @scene.after)
+  }
+
   has_changed = match @scene.move {
     :enter => true
     :tumble | :grand_tumble => @progress >= flash
@@ -41,6 +47,11 @@ pub fn Frame.cast(self) -> List<Role> {
   claim heads(result, 12) == @company().shillings()
   claim heads(result, 1) == @company().pence()
 
+  // Each formation and queue is filled from its first place, with one performer to a place.
+  claim every role: Role {
+    result.count_of(role) == if 0 <= role.place < strength(@company(), role.troupe) { 1 } else { 0 }
+  }
+
   company = @company()
   var cast = List<Role>()
   add_troupe(edit cast, :pound, company.pounds)
@@ -57,7 +68,23 @@ fn add_troupe(edit cast: List<Role>, troupe: Troupe, count: Size) {
     heads(cast, coin) == heads(old cast, coin) + if coin == troupe.pence_each { count } else { 0 }
   }
 
+  claim every role: Role {
+    cast.count_of(role)
+      == (old cast).count_of(role)
+        + if role.troupe == troupe and 0 <= role.place < count { 1 } else { 0 }
+  }
+
   for place in 0..count { cast.push(Role { troupe, place }) }
+}
+
+spec fn strength(company: Company, troupe: Troupe) -> Int {
+  match troupe {
+    :pound => company.pounds
+    :pyramid => company.pyramid
+    :tower => company.tower
+    :waiting_shillings => company.waiting_shillings
+    :waiting_pence => company.waiting_pence
+  }
 }
 
 // Counts the performers who are each worth so many pence.

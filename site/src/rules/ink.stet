@@ -22,6 +22,11 @@ pub fn entries_at(bill: Bill, frame: Frame) -> List<Entry> {
     if at < frame.scene.priced { entry.ink.price > 0.0 } else { entry.ink.price == 0.0 }
   }
 
+  // A ware is written during its call, and is finished by the time that its price runs in.
+  claim every at, entry in result {
+    if at < frame.scene.priced or frame.progress == 1.0 { entry.ink.ware == 1.0 }
+  }
+
   // Once its performers have run in, a line is written in full.
   claim if frame.scene.move != :enter {
     every entry in result[..frame.scene.priced] { entry.ink.ware == 1.0 and entry.ink.price == 1.0 }

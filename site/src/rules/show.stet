@@ -30,6 +30,13 @@ pub fn Scene.called(self) -> Int {
 // The finale begins as the last penny runs in.
 pub fn Scene.is_finale(self) -> Bool { @after.worth() == pence_per_pound }
 
+pub proof fn finale_waits_for_the_matches(scene: Scene, bill: Bill) {
+  require is_honest(scene, bill)
+  claim scene.is_finale() == (scene.priced == bill.lines.size)
+
+  bill.stays_short(scene.priced)
+}
+
 // This is what holds of every scene in a show of this bill.
 pub spec fn is_honest(scene: Scene, bill: Bill) -> Bool {
   scene.priced <= scene.called() <= bill.lines.size

@@ -83,7 +83,8 @@ pub fn playhead_at(scenes: [Scene], fraction: F64) -> F64 {
   claim never panics
   claim 0.0 <= result <= F64(scenes.size)
   claim match locate(scenes, ticks_scrolled(scenes, fraction)) {
-    some((at, _)) => is_in_scene(result, at)
+    some((at, into)) => is_in_scene(result, at)
+      and (result - F64(at) - F64(into) / F64(length(scenes[at]) * ticks_per_length)).abs() <= 1e-9
     none => result == F64(scenes.size)
   }
 
