@@ -85,10 +85,10 @@ test "the ring, the bill and the headline all fit the window, and none covers an
   set_time_limit(2m)
   (width, height) = each((320, 568), (390, 800), (844, 390), (1024, 768), (1440, 680))
 
-  // No seed below ten thousand has a longer bill than this one, with 18 lines.
-  tab = open_show(seed: 9963)
+  // No bill can be longer than this one, with 19 lines.
+  tab = open_show(seed: 19_458)
   tab.resize(width, height)
-  scroll_to(tab, :remember, 17, seed: 9963)
+  scroll_to(tab, :remember, 18, seed: 19_458)
   expect not tab.bounding_box("Play").overlaps(tab.bounding_box(css(".bill .paper")))
   expect not tab.overflows_horizontally(css("html"))
   parts = [css(".stage"), css(".bill .paper"), css(".headline", showing: "the most striking")]

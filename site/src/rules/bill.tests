@@ -12,5 +12,11 @@ test "the first ten thousand seeds all make different bills" {
   expect Set.of(bills).size == 10_000
 }
 
+test "every digit and every bit of a seed changes the bill" (seed: u16) {
+  lines = Bill(seed).lines
+  for power in 0..19 { expect Bill(Int(seed) - 10.pow(power)).lines != lines }
+  for power in 0..63 { expect Bill(Int(seed) + 2.pow(power)).lines != lines }
+}
+
 // The shelf can't run out before the basket is full.
 expect cheapest(staples) + cheapest(sundries) >= full_basket
