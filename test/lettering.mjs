@@ -3,7 +3,7 @@
 import assert from "node:assert/strict"
 import { laptop, phone, withTab } from "./lib/browser.mjs"
 import { lookAtLettering, read, specimens } from "./lib/reader.mjs"
-import { bill, everyStop, finale, scrollTo } from "./lib/stops.mjs"
+import { bill, everyWare, finale, scrollTo } from "./lib/stops.mjs"
 
 const [hand, wood] = [specimens("handwriting"), specimens("wood-type")]
 const isFigure = ({ character }) => /[-\d]/.test(character)
@@ -68,7 +68,7 @@ async function checkColumns(tab) {
   assert.deepEqual(await texts(".scoreboard text"), ["pounds", "shillings", "pence"])
 }
 
-const purchases = everyStop.filter(stop => stop.priced > stop.line || finale.includes(stop))
+const purchases = [...everyWare.filter(stop => stop.priced > stop.line), ...finale]
 
 await withTab(async tab => {
   for (const [device, stops] of [[phone, finale], [laptop, purchases]]) {

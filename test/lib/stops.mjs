@@ -36,8 +36,8 @@ export const midMoves = [
   { ...stopsAt(8)[1], name: "the eggs' shilling is passing the pyramid", past: 62 },
 ]
 
-export const everyStop = [...bill.slice(0, -1).flatMap((_, line) => stopsAt(line)), ...finale]
-export const someStops = [...stopsAt(1), ...stopsAt(10), ...finale]
+export const everyWare = bill.slice(0, -1).flatMap((_, line) => stopsAt(line))
+export const someWares = [...stopsAt(1), ...stopsAt(10)]
 
 // Scrolls to a stop, and waits until the ring and the bill have stopped changing.
 export function scrollTo(tab, { line, past }) {
