@@ -7,6 +7,7 @@ twenty shillings into the Pound, an elephant.
 Scroll down to run the show, and up to run it backward. **Play** scrolls for you until you take over.
 The seed is in the address, as in `?seed=1`, so a link shows a friend the same bill, and **Another
 bill** at the foot of the poster draws a new one. A missing or unreadable seed is replaced at random.
+If the window changes size, the show keeps its place.
 
 It's written in Stet, whose pages are experimental, and has been tried only in Chromium.
 
@@ -15,6 +16,19 @@ It's written in Stet, whose pages are experimental, and has been tried only in C
     stet test           # runs the tests, which need Chromium
     stet test --scripts # also judges photographs of the built page
     stet release        # writes the site to site/dist
+
+## Questions for the owner
+
+- Should the trembling stop when scrolling does? It follows the clock, so that the company trembles
+  during a pause, and scrolling back doesn't retrace it. Tied to the scroll bar, it would freeze.
+- Should a price run in by the scroll bar? It runs in by itself, in about a second, so that no pause
+  finds it half in the ring. Scrolling back runs it out again.
+- Should the bill's total carry at once? It waits for the ring, so it can read 3s 18d where a grocer
+  would write 4s 6d.
+- Are the prices believable? Their ranges, in rules/wares.stet, are a rough guess at the 1930s, and
+  weren't checked against a source.
+- Must no two seeds ever share a bill? Bills are drawn at random, so among all 2^64 seeds some may.
+  Ruling that out would mean numbering the bills, and perhaps accepting fewer seeds.
 
 ## Its rules
 
@@ -27,8 +41,7 @@ These are **proved**, for every seed:
 - A bill and its scenes always get made, without a panic.
 - A bill opens with tea, bacon and candles, and repeats no ware. The last line is a penny box of
   matches, and the lines before it come to exactly 19s 11d.
-- Every price is within the range that's listed for its ware. The ranges are a rough guess at the
-  1930s, and weren't checked against a source.
+- Every price is within the range that's listed for its ware.
 - At every instant, even in a tumble, the list of who is in the ring is worth the prices that have
   ink on the bill. The three figures for the board and the bill's total count the heads on that list.
   It has one performer for each filled place in the tower, the pyramid and the queues.
@@ -63,16 +76,17 @@ These are **only tested**:
   In a tumble, which lasts until the new strongman has landed, one performer may hide another.
 - The bill, the board and the headlines look like the right figures and letters. They're read from
   photographs of seed 1, by their likeness to the drawings in test/specimens. That leaves out the
-  handwritten w, and the wood type's J, Q, X, Z and £.
+  handwritten w, and the wood type's J, Q, X, Z and £. Of those, only X is ever shown.
+- The bill and the ring's lettering stand out in light, dark and high-contrast themes.
 - Wherever scrolling pauses, the performers that are drawn match the bill and the board (seed 40).
 - Scrolling back puts every shape in the ring and on the bill where it was. That's compared in every
   scene of two seeds with reduced motion, and in every kind of move of a third with gliding.
-  Entrances are left out, since scrolling can't stop in one. A worried performer's shiver follows
-  the clock, so scrolling doesn't undo it.
+  Entrances are left out, since scrolling can't stop in one. So is the shiver at 19s 11d.
 - Nobody jumps, within a scene or between two. In seeds 0 to 9,999, which include all that the page
   draws for itself, each scene ends with every coin on stage and apart, and no two bills are the same.
 - The grocer and the headlines give the right prices, and each headline arrives with its ware.
-- The buttons, the address, reduced motion, and the layout at five sizes of window.
+- The buttons, the address, reduced motion, and the layout at five sizes of window. Resizing keeps
+  the show's place, and the Paid stamp covers no figure.
 
 These are **checked at run time**, where the page calls the rules: the playhead is a number, and a
 frame has called no more lines than its bill has. The alphabets panic at a character that they lack.
@@ -86,6 +100,7 @@ Everything in the ring is a function of the seed and one number, the playhead. I
 - poster/ has the title, the headlines and the encore, and paper.stet has the handwritten bill.
 - lettering/ has the wood type and the grocer's hand, both drawn as SVG paths for this page.
 - performance.stet follows the address and the scroll bar, and autoplay.stet is the Play button.
+  Both measure the scrolling through scrolling.stet.
 
 test/ has the scripts that judge photographs. They're in JavaScript, since a page test can't read a
 screenshot's pixels, and they need only Node and `chromium`, on the PATH or at CHROME_PATH.

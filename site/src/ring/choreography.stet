@@ -55,7 +55,7 @@ fn waiting_shilling(place: Int, frame: Frame) -> Pose {
 }
 
 // A strongman springs up beside the tower, somersaults through the gap that it makes for him, and
-// drops onto his mark from above. That way he passes in front of nobody.
+// drops onto his mark from above. That way he hides nobody.
 fn vault(start: Pose, mark: Pose, part: F64) -> Pose {
   gap = marks.gap_in_tower
   pose = if part < 0.45 {
