@@ -17,24 +17,18 @@ It's written in Stet, whose pages are experimental, and has been tried only in C
     stet test --scripts # also judges photographs of the built page
     stet release        # writes the site to site/dist
 
-## Questions for the owner
+## Its rules and limits
 
-- Should the trembling stop when scrolling does? It follows the clock, so that the company trembles
-  during a pause, and scrolling back doesn't retrace it. Tied to the scroll bar, it would freeze.
-- Should a price run in by the scroll bar? It runs in by itself, in about a second, so that no pause
-  finds it half in the ring. Scrolling back runs it out again.
-- Should the bill's total carry at once? It waits for the ring, so it can read 3s 18d where a grocer
-  would write 4s 6d.
-- Are the prices believable? Their ranges, in rules/wares.stet, are a rough guess at the 1930s, and
-  weren't checked against a source.
-- Must no two seeds ever share a bill? Bills are drawn at random, so among all 2^64 seeds some may.
-  Ruling that out would mean numbering the bills, and perhaps accepting fewer seeds.
+- The *running total* is the sum of the prices written on the bill so far. A price is written as its
+  performers run in, and those who are waiting to climb count too.
+- A price runs in by itself, in about a second, so that no pause finds it half in the ring.
+  Scrolling back runs it out again.
+- The bill and the board carry a column when the ring does, so they may read 3s 18d before a tumble.
+- The trembling follows the clock. It isn't a move, and scrolling back needn't retrace it.
+- The prices, whose ranges are in rules/wares.stet, are a guess at the 1930s.
+- No two seeds from 0 to 9,999 share a bill. Other seeds may.
 
-## Its rules
-
-The *running total* is the sum of the prices written on the bill so far. A price is written as its
-performers run in, and those who are waiting to climb count too. The board and the bill carry a
-column when the ring does, so just before a tumble they may read 3s 18d.
+## What's proved and what's tested
 
 These are **proved**, for every seed:
 

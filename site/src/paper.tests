@@ -1,5 +1,5 @@
 import test_tabs { css, wait }
-import ./helpers { open_show, scroll_to, writing_in }
+import ./helpers { open_show, scoreboard, scroll_to, writing_in }
 import ./lettering/pen_strokes { strokes }
 import ./rules/wares { Ware }
 
@@ -21,6 +21,14 @@ test "the bill keeps pace with the ring, and is unwritten on the way back" with 
   expect tab.count(css(".bill .entry")) == 2
   expect writing_in(tab, ".entry:nth-child(2)") == ["1 lb bacon"]
   expect writing_in(tab, ".total") == ["so far", "-", "2", "10"]
+}
+
+test "the bill and the board don't carry until the ring does" with test_tabs {
+  tab = open_show()
+  scroll_to(tab, :tumble, 2, progress: 0.01)
+  expect writing_in(tab, ".total") == ["so far", "-", "3", "18"] and scoreboard(tab) == "0 3 18"
+  scroll_to(tab, :tumble, 2, progress: 0.99)
+  expect writing_in(tab, ".total") == ["so far", "-", "4", "6"] and scoreboard(tab) == "0 4 6"
 }
 
 test "the total carries one column at a time, and then the bill is paid" with test_tabs {
