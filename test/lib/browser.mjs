@@ -99,6 +99,13 @@ class Tab {
     })
   }
 
+  async resize(device) {
+    await this.send("Emulation.setDeviceMetricsOverride", device)
+    await this.run(async () => {
+      for (let frame = 0; frame < 2; frame++) await new Promise(requestAnimationFrame)
+    })
+  }
+
   setMotion(value) {
     const features = [{ name: "prefers-reduced-motion", value }]
     return this.send("Emulation.setEmulatedMedia", { features })
