@@ -1,5 +1,5 @@
 import test_tabs { css, wait }
-import ./helpers { open_show, scoreboard, scroll_to, writing_in }
+import ./helpers { head_count, open_show, scoreboard, scroll_to, writing_in }
 import ./lettering/pen_strokes { strokes }
 import ./rules/wares { Ware }
 
@@ -42,6 +42,20 @@ test "the total carries one column at a time, and then the bill is paid" with te
   scroll_to(tab, :ovation, 16)
   expect writing_in(tab, ".total") == ["total", "1", "-", "-"]
   expect tab.is_visible(css(".stamp"))
+}
+
+test "in a squarish window, the ring can be checked against the bill" with test_tabs {
+  (width, height) = each((683, 650), (512, 510))
+  tab = open_show()
+  tab.resize(width, height)
+  scroll_to(tab, :call, 14, progress: 0.99)
+  expect head_count(tab) == (0, 18, 10)
+  expect writing_in(tab, ".entry:nth-child(14)") == ["1 tin mustard", "-", "6"]
+  expect writing_in(tab, ".entry:nth-child(15)") == ["2 lb currants"]
+  expect writing_in(tab, ".total") == ["so far", "-", "18", "10"]
+
+  // A line of handwriting is four thirds of an em high.
+  for line in tab.bounding_boxes(css(".bill .handwriting")) { expect line.height * 0.75 >= 10.0 }
 }
 
 test "on a phone that's held sideways, the stamp leaves the pound in sight" with test_tabs {

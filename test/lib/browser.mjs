@@ -14,10 +14,10 @@ export const phone = { width: 390, height: 800, deviceScaleFactor: 2, mobile: tr
 const contentTypes = { ".html": "text/html", ".js": "text/javascript", ".svg": "image/svg+xml" }
 
 // Runs `steps` with a tab, and then stops the browser and the server.
-export async function withTab(steps) {
+export async function withTab(steps, { isForPhotographs = true } = {}) {
   const server = await serve(process.env.SITE)
   const profile = await mkdtemp(join(tmpdir(), "penny-"))
-  const chromium = launch(profile)
+  const chromium = launch(profile, isForPhotographs)
   const closed = once(chromium, "close")
   try {
     await steps(new Tab(connect(chromium), `http://127.0.0.1:${server.address().port}`))
@@ -41,12 +41,13 @@ async function serve(site) {
   return server
 }
 
-function launch(profile) {
+function launch(profile, isForPhotographs) {
   const flags = ["--headless", "--remote-debugging-pipe", `--user-data-dir=${profile}`]
   flags.push("--disable-background-networking", "--disable-dev-shm-usage", "--disable-gpu")
 
   // Without this, an emulated screen's drawings snap to whole CSS pixels, away from their boxes.
-  flags.push("--force-device-scale-factor=4")
+  // It makes every frame slower.
+  if (isForPhotographs) flags.push("--force-device-scale-factor=4")
 
   // Chromium has no sandbox for root. It's only given this project's own page.
   if (process.getuid?.() === 0) flags.push("--no-sandbox")
@@ -91,7 +92,7 @@ class Tab {
     const { targetId } = await this.sendToBrowser("Target.createTarget", { url: "about:blank" })
     const attached = await this.sendToBrowser("Target.attachToTarget", { targetId, flatten: true })
     this.session = attached.sessionId
-    await this.send("Emulation.setDeviceMetricsOverride", device)
+    await this.resize(device)
     await this.setMotion(motion)
     await this.send("Page.navigate", { url: `${this.origin}/?seed=${seed}` })
     await this.run(async () => {
@@ -99,11 +100,8 @@ class Tab {
     })
   }
 
-  async resize(device) {
-    await this.send("Emulation.setDeviceMetricsOverride", device)
-    await this.run(async () => {
-      for (let frame = 0; frame < 2; frame++) await new Promise(requestAnimationFrame)
-    })
+  resize(device) {
+    return this.send("Emulation.setDeviceMetricsOverride", device)
   }
 
   setMotion(value) {

@@ -55,6 +55,17 @@ test "in ten thousand shows, each scene ends with every coin on stage and clear 
   }
 }
 
+test "nobody goes near the corner above the grocer's balloon, where the Play button may be" {
+  set_time_limit(2m)
+  for scene in repertoire() {
+    for step in 0..=20 {
+      // The board begins at 199 across, and the balloon at 220 down. This allows for a coin's size.
+      in_ring = poses(Frame { scene, progress: F64(step) / 20.0 })
+      expect in_ring.all(pose => pose.x > 250.0 or pose.y > 270.0)
+    }
+  }
+}
+
 // Returns the performers whose coins are off the stage, or lie over another's.
 fn hard_to_count(frame: Frame) -> List<Role> {
   var found = List<Role>(), coins = List<(Pose, F64)>()
