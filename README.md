@@ -27,6 +27,11 @@ It's written in Stet, whose pages are experimental, and has been tried only in C
 - The trembling follows the clock. It isn't a move, and scrolling back needn't retrace it.
 - The prices, whose ranges are in rules/wares.stet, are a guess at the 1930s.
 - No two seeds from 0 to 9,999 share a bill. Other seeds may.
+- In a window of at least 280x480 or at least 480x320, nothing on the bill is under 10 px. The ring
+  and the bill are wholly in view, and no button, headline or stamp covers a coin or a figure.
+  Smaller windows keep working, but may be hard to read.
+- Where the whole bill won't fit, it folds to its last two lines, and appears whole at the foot of
+  the poster.
 
 ## What's proved and what's tested
 

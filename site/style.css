@@ -13,6 +13,13 @@
   --font-heading: var(--font-sans);
   --font-ring: "Times New Roman", "Liberation Serif", serif;
   --border-width: clamp(8px, 1.8vw, 30px);
+  /* Nothing on the bill is under 10px. The extra is because a drawing's size is rounded down. */
+  --least-writing: 10.1px;
+}
+
+/* These windows are too small for that, so the bill shrinks with the rest of the poster. */
+@media (width < 280px), (width < 480px) and (height < 480px) {
+  :root { --least-writing: 0px; }
 }
 
 html, body { background: var(--deep-red); }

@@ -1,7 +1,10 @@
 /* The playbill scrolls by on the left, while the ring and the bill stay pinned beside it. */
 #show {
-  --ring-width: min(49vw, 84svh);
-  --bill-width: min(19.5vw, 36svh);
+  /* The bill needs 16em across, and in a narrow window the ring gives way to it. */
+  --least-bill-width: calc(16 * var(--least-writing));
+  --room-for-ring: calc(100% - var(--bill-width) - var(--playbill-width) - 24px);
+  --ring-width: min(49vw, 84svh, var(--room-for-ring));
+  --bill-width: max(var(--least-bill-width), min(19.5vw, 36svh));
   --playbill-width: min(21vw, 42svh);
   --gutter: calc((100% - var(--ring-width) - var(--bill-width) - var(--playbill-width)) / 4);
   outline: none;
@@ -26,11 +29,11 @@
   margin-right: var(--gutter);
 }
 
-/* The longest bills are about 42em high, and have to clear the Play button. */
+/* The longest bills are about 43em high, and have to clear the Play button. */
 .bill {
   width: var(--bill-width);
-  margin: 0 var(--gutter) 48px 0;
-  font-size: min(var(--bill-width) / 16, (100svh - 80px) / 42);
+  margin: 0 var(--gutter) 56px 0;
+  font-size: min(var(--bill-width) / 16, (100svh - 80px) / 43);
 }
 
 .playbill {
@@ -39,22 +42,26 @@
   font-size: calc(var(--playbill-width) / 16);
 }
 
-@media (orientation: landscape) and (max-height: 500px) {
+@media (orientation: landscape) and (max-height: 520px) {
   #show {
-    --ring-width: min(42vw, 82svh);
-    --bill-width: 25vw;
-    --playbill-width: min(22vw, 54svh);
+    --ring-width: min(42vw, 82svh, var(--room-for-ring));
+    --bill-width: clamp(var(--least-bill-width), 25vw, 140svh);
+    --playbill-width: min(22vw, 54svh, 33vw - 6.5 * var(--least-writing));
+    --room-for-stamp: 19px;
   }
 
   .bill { font-size: calc(var(--bill-width) / 16); }
 }
 
-/* On an upright screen, the ring and the bill are stacked, and the playbill slides up behind them. */
-@media (orientation: portrait) {
+/* In an upright or small squarish window, the ring and the bill are stacked, and the playbill slides
+   up behind them. autoplay.css and playbill.css have the same query. */
+@media (orientation: portrait), (max-width: 600px) and (min-height: 480px) {
   #show {
-    --ring-width: min(89vw, 45svh);
+    --ring-width: min(89vw, 45svh, 62svh - 8.8 * var(--least-writing), 100% - 8px);
     --bill-width: var(--ring-width);
     --playbill-width: var(--ring-width);
+    /* This bill is wide enough for the stamp to go beside its last line, and not below. */
+    --room-for-stamp: 0.3em;
   }
 
   #pinned {

@@ -6,7 +6,7 @@ button {
   min-width: 7.4em;
 }
 
-@media (orientation: portrait) {
+@media (orientation: portrait), (max-width: 600px) and (min-height: 480px) {
   button.ticket {
     inset: 14px auto auto calc(var(--border-width) + 8px);
     gap: 0;

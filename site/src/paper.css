@@ -1,11 +1,12 @@
 .paper {
   --rule: #b5413a;
   position: relative;
-  padding: 1em 0.55em 1.2em;
+  padding: 1em 0.55em max(1.2em, 24px);
   color: #4a2a1c;
   background: linear-gradient(172deg, #fdf6e0, #f8edcf 49%, #efe1bd 50%, #fbf3da 52%, #f5e7c4);
   box-shadow: inset 0 0 1.6em #c59a4a55, 0.3em 0.4em 0 #2e0d0e99;
   rotate: 1.2deg;
+  font-size: max(1em, var(--least-writing));
   line-height: 1.2;
 }
 
@@ -24,7 +25,8 @@
 
 header { text-align: center; }
 .shop { font-size: 1.6em; font-weight: 700; letter-spacing: 0.08em; text-transform: uppercase; }
-.trade { font-size: 0.85em; font-style: italic; }
+.trade { font-style: italic; }
+.trade, .customer { font-size: max(0.85em, var(--least-writing)); }
 
 .customer {
   display: flex;
@@ -32,7 +34,6 @@ header { text-align: center; }
   align-items: end;
   gap: 0 0.5em;
   margin: 0.7em 0.2em 0.5em;
-  font-size: 0.85em;
 }
 
 .serial { margin-left: auto; }
@@ -81,7 +82,13 @@ ol, li { margin: 0; padding: 0; list-style: none; }
   rotate: -11deg;
 }
 
-.stamp small { display: block; color: inherit; font-size: 0.32em; }
+.stamp small {
+  display: block;
+  color: inherit;
+  font-family: var(--font-ring);
+  font-size: max(0.32em, var(--least-writing));
+  text-transform: none;
+}
 
 @media (prefers-reduced-motion: no-preference) {
   .stamp { animation: stamp 180ms ease-in; }
@@ -91,9 +98,10 @@ ol, li { margin: 0; padding: 0; list-style: none; }
   from { scale: 3; opacity: 0; }
 }
 
-/* Where there's no room for the whole bill, the one by the ring is folded to its last two lines. */
-@media (orientation: portrait), (max-height: 500px) {
-  .folding { padding: 0.2em 0.8em 0.3em; rotate: 0.4deg; }
+/* Where there's no room for the whole bill, the one by the ring is folded to its last two lines.
+   encore.css has the same query, to show it whole. */
+@media (orientation: portrait), (max-width: 600px), (max-height: 520px) {
+  .folding { padding: 0.2em 0.8em var(--room-for-stamp); rotate: 0.4deg; }
   .folding header, .folding .blank { display: none; }
   .folding .entry { flex: none; }
   .folding .stamp { right: 5em; bottom: 0.1em; font-size: 1.15em; }

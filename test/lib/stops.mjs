@@ -48,9 +48,9 @@ export function scrollTo(tab, { line, past }) {
       .slice(0, acts.indexOf(call))
       .reduce((sum, act) => sum + parseFloat(act.style.getPropertyValue("--length")), past)
     const start = document.querySelector("#show").getBoundingClientRect().y
-    scrollBy(0, Math.round(start + length * innerHeight / 100))
-
     const pinned = document.querySelector("#pinned")
+    scrollBy(0, Math.round(start + length * pinned.offsetHeight / 100))
+
     for (let stillFrames = 0; stillFrames < 6; stillFrames++) {
       const before = pinned.innerHTML
       await new Promise(requestAnimationFrame)

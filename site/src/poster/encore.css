@@ -25,6 +25,6 @@ h2 {
 /* On a small screen, this is the first sight of the bill unfolded. */
 .receipt { display: none; width: 16em; font-size: 1.05rem; }
 
-@media (orientation: portrait), (max-height: 500px) {
+@media (orientation: portrait), (max-width: 600px), (max-height: 520px) {
   .receipt { display: block; }
 }

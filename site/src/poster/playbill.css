@@ -83,7 +83,7 @@ h2 span:last-child { color: var(--gold); }
 .feat h2 { color: var(--cream); }
 .feat h2 span:last-child { --type-shade: var(--cream); color: var(--red); }
 
-@media (orientation: portrait) {
+@media (orientation: portrait), (max-width: 600px) and (min-height: 480px) {
   .act { --cue: 80svh; }
   .act:first-child { padding-top: 71svh; }
   .headline { top: 71svh; gap: 0.35em; padding-block: 0.9em; }
