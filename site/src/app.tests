@@ -99,3 +99,12 @@ test "the ring, the bill and the headline all fit the window, and none covers an
     expect not boxes[..at].any(other => other.overlaps(box))
   }
 }
+
+test "a narrow window doesn't scroll sideways, at the title, in the show or at the encore" {
+  tab = open_show(seed: 9963)
+  tab.resize(280, 653)
+  for pixels in [0.0, 5000.0, 99_999.0] {
+    scroll(tab, pixels)
+    expect not tab.overflows_horizontally(css("html"))
+  }
+}
