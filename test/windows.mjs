@@ -30,6 +30,13 @@ function hardToRead() {
   const faults = new Set()
   const expect = (isRight, fault) => isRight || faults.add(fault)
 
+  // The stamp comes down from a height, which takes 180 ms. At 180 its animation would be gone.
+  const landed = 179.99
+  const holdStampAt = time => {
+    for (const stamp of all(".stamp")) stamp.getAnimations()[0].currentTime = time
+  }
+  holdStampAt(landed)
+
   // The bill by the ring comes first, and then any at the foot of the poster.
   const papers = all(".paper")
   const linesShown = paper => all(".entry", paper)
@@ -71,13 +78,22 @@ function hardToRead() {
   const isBeside = headline => !isInLine(headline, ring) && !isInLine(headline, bill)
   expect(isInFront || boxes(".headline, .headline > *").every(isBeside), "a headline is in the way")
 
+  for (const time of [0, 60, 120, landed]) {
+    holdStampAt(time)
+    expect(document.documentElement.scrollWidth <= clientWidth, `it scrolls sideways at ${time} ms`)
+    const [stamp] = boxes(".bill .stamp")
+    const figures = boxes(".bill [role=group] .handwriting")
+    expect(!figures.some(figure => overlaps(figure, stamp)), "the stamp comes down over a figure")
+  }
+
   return [...faults]
 }
 
 async function checkWindows(tab) {
   const found = []
   for (const [seed, sizes] of bills) {
-    await tab.open(seed, laptop)
+    await tab.open(seed, laptop, "no-preference")
+    await tab.addStyles(".stamp { animation-play-state: paused !important }")
 
     // A phone's scroll bar takes no room, and a laptop's takes some of the width.
     for (const mobile of [true, false]) {

@@ -108,3 +108,17 @@ test "a narrow window doesn't scroll sideways, at the title, in the show or at t
     expect not tab.overflows_horizontally(css("html"))
   }
 }
+
+// test/windows.mjs tries the taller ones.
+test "a window that's too short for the bill still doesn't scroll sideways" {
+  set_time_limit(2m)
+  tab = open_show(seed: -9_223_372_036_854_775_807)
+  tab.set_reduced_motion(true)
+  scroll(tab, 99_999.0)
+  for width in [280, 320, 479, 900] {
+    for height in [120, 279, 319, 479] {
+      tab.resize(width, height)
+      expect (width, height, tab.overflows_horizontally(css("html"))) == (width, height, false)
+    }
+  }
+}

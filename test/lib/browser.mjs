@@ -135,13 +135,17 @@ class Tab {
     return decodePng(Buffer.from(data, "base64"))
   }
 
+  addStyles(rules) {
+    return this.run(rules => {
+      const sheet = new CSSStyleSheet()
+      sheet.replaceSync(rules)
+      document.adoptedStyleSheets.push(sheet)
+    }, rules)
+  }
+
   // Photographs the page as it would be if these elements weren't painted.
   async photographWithout(selector) {
-    await this.run(selector => {
-      const sheet = new CSSStyleSheet()
-      sheet.replaceSync(`${selector} { visibility: hidden !important }`)
-      document.adoptedStyleSheets.push(sheet)
-    }, selector)
+    await this.addStyles(`${selector} { visibility: hidden !important }`)
     const picture = await this.photograph()
     await this.run(() => void document.adoptedStyleSheets.pop())
     return picture
