@@ -32,6 +32,7 @@ It's written in Stet, whose pages are experimental, and has been tried only in C
   Smaller windows keep working, but may be hard to read.
 - Where the whole bill won't fit, it folds to its last two lines, and appears whole at the foot of
   the poster.
+- No window that's at least 280 px wide scrolls sideways.
 
 ## What's proved and what's tested
 

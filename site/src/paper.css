@@ -94,8 +94,9 @@ ol, li { margin: 0; padding: 0; list-style: none; }
   .stamp { animation: stamp 180ms ease-in; }
 }
 
+/* It comes from the lower left, so as never to reach the figures or widen the page. */
 @keyframes stamp {
-  from { scale: 3; opacity: 0; }
+  from { scale: 3; translate: -115% 100%; opacity: 0; }
 }
 
 /* Where there's no room for the whole bill, the one by the ring is folded to its last two lines.

@@ -23,7 +23,7 @@ h2 {
 .row { justify-content: center; gap: 1rem; }
 
 /* On a small screen, this is the first sight of the bill unfolded. */
-.receipt { display: none; width: 16em; font-size: 1.05rem; }
+.receipt { display: none; width: min(16em, 100%); font-size: min(1.05rem, 5.25vw); }
 
 @media (orientation: portrait), (max-width: 600px), (max-height: 520px) {
   .receipt { display: block; }
