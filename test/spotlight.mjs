@@ -1,0 +1,31 @@
+#!/usr/bin/env node
+// Checks what the spotlight darkens, by comparing photographs with it and without it.
+import assert from "node:assert/strict"
+import { phone, withTab } from "./lib/browser.mjs"
+import { contrast } from "./lib/picture.mjs"
+import { scrollTo } from "./lib/stops.mjs"
+
+const signs = ".scoreboard .column, .grocer text, .stage .customer text"
+
+// Returns a function that gives how many times darker each match is, so far past seed 77's matches.
+async function dimmingAt(tab, past) {
+  await scrollTo(tab, { line: 16, past })
+  const dimmingIn = contrast(await tab.photograph(), await tab.photographWithout(".spotlight"))
+  return async selector => (await tab.find(selector, "*")).map(({ box }) => dimmingIn(box))
+}
+
+// The edge of a letter may be smoothed a little differently from one photograph to the next.
+const isLit = dimming => dimming < 1.05
+
+await withTab(async tab => {
+  await tab.open(77, phone)
+
+  // The last penny is halfway up the ladder.
+  const dimmingOf = await dimmingAt(tab, 208)
+  const board = await tab.run(() =>
+    [...document.querySelectorAll(".scoreboard .wood-type")].map(figure => figure.ariaLabel))
+  assert.deepEqual(board, ["0", "19", "12"])
+  assert.equal((await dimmingOf(".stage .shilling text")).filter(it => it > 3).length, 19)
+  assert(isLit((await dimmingOf(".stage .penny text")).at(-1)), "the last penny is in the dark")
+  assert.deepEqual((await dimmingOf(signs)).map(isLit), Array(6).fill(true))
+})
