@@ -28,4 +28,21 @@ await withTab(async tab => {
   assert.equal((await dimmingOf(".stage .shilling text")).filter(it => it > 3).length, 19)
   assert(isLit((await dimmingOf(".stage .penny text")).at(-1)), "the last penny is in the dark")
   assert.deepEqual((await dimmingOf(signs)).map(isLit), Array(6).fill(true))
+
+  // These run from the first fading of the lights, through the ladder, until they come up again.
+  for (const past of [70, 80, 90, 99, 101, 140, 260, 300, 319, 324, 332]) {
+    const dimmingOf = await dimmingAt(tab, past)
+    assert(!(await dimmingOf(".stage .shilling text")).every(isLit), `at ${past}, nothing is dim`)
+    assert((await dimmingOf(signs)).every(isLit), `at ${past}, a balloon or the board is dim`)
+  }
+
+  // With the lights up, the strongmen tumble in front of the balloon, and no coin is lost behind it.
+  for (const past of [480, 490, 500, 510]) {
+    await scrollTo(tab, { line: 16, past })
+    const changeIn = contrast(await tab.photograph(), await tab.photographWithout(".grocer"))
+    for (const { box } of await tab.find(".stage .shilling text", "*")) {
+      const middle = { x: box.x + box.width / 2, y: box.y + box.height / 2, width: 4, height: 4 }
+      assert(isLit(changeIn(middle)), `at ${past}, the balloon covers a coin`)
+    }
+  }
 })
