@@ -33,6 +33,7 @@ It's written in Stet, whose pages are experimental, and has been tried only in C
 - Where the whole bill won't fit, it folds to its last two lines, and appears whole at the foot of
   the poster.
 - No window that's at least 280 px wide scrolls sideways.
+- The spotlight darkens the ring, but not the speech balloons or the board.
 
 ## What's proved and what's tested
 

@@ -7,7 +7,7 @@ import ./marks
 import ./pose { Pose, ease, hump, phase, point }
 
 // Rises from 0 to 1 as the ring is made ready for the final penny, and falls as she tumbles.
-fn suspense(frame: Frame) -> F64 {
+pub fn suspense(frame: Frame) -> F64 {
   match frame.scene.move {
     :remember => ease(phase(frame.progress, 0.6, 1.0))
     :enter | :ladder if frame.scene.is_finale() => 1.0

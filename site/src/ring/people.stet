@@ -30,6 +30,9 @@ pub view Grocer(bill: Bill, frame: Frame) {
       </g>
     }
   </g>
+}
+
+pub view GrocersBalloon(bill: Bill, frame: Frame) {
   <g class="grocer" transform="translate(160 276)">
     <Balloon cry={grocers_cry(bill, frame)} tail="L-68 236L-62 56H-96Q-116 56-116 36"/>
   </g>

@@ -2,10 +2,15 @@ import ../lettering/wood_type { WoodType }
 import ../rules/company { Company }
 import ../rules/money { pence_per_shilling, shillings_per_pound }
 
+const hanging_place = "translate(375 76)"
+
+pub view Ropes() {
+  <path class="ropes" transform={hanging_place} d="M-130-80V0M130-80V0"/>
+}
+
 // Shows the running total. A column lights up while it holds enough to carry.
 pub view Scoreboard(company: Company) {
-  <g class="scoreboard" transform="translate(375 76)">
-    <path class="ropes" d="M-130-80V0M130-80V0"/>
+  <g class="scoreboard" transform={hanging_place}>
     <rect class="board" x="-176" width="352" height="126" rx="10"/>
     <rect class="trim" x="-170" y="6" width="340" height="114" rx="6"/>
     <Column x={-110} name="pounds" count={company.pounds}/>

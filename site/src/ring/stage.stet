@@ -3,27 +3,37 @@ import ../rules/cast { Frame, Role }
 import ../rules/company { Company }
 import ./acrobats { Penny, Shilling }
 import ./choreography { is_star, pose_of }
-import ./effects { Confetti, Ladder, Spotlight, Starburst }
+import ./effects { Confetti, Ladder, Spotlight, Starburst, suspense }
 import ./elephant { Elephant }
-import ./people { Audience, Grocer }
-import ./scoreboard { Scoreboard }
+import ./people { Audience, Grocer, GrocersBalloon }
+import ./scoreboard { Ropes, Scoreboard }
 import ./tent { Backdrop, Foreground }
 
 pub view Stage(bill: Bill, frame: Frame) {
+  // The signs are behind the tumblers, but come to the front to stay bright while the ring is dark.
+  is_dark = suspense(frame) > 0.0
+
   <svg class="stage" viewBox="0 0 800 900" role="img" aria-label={describe(frame.company())}>
     <Backdrop/>
     <Starburst frame={frame}/>
     <Confetti frame={frame}/>
     <Ladder frame={frame}/>
-    <Scoreboard company={frame.company()}/>
+    <Ropes/>
     <Grocer bill={bill} frame={frame}/>
+    if not is_dark { <Signs bill={bill} frame={frame}/> }
     for role in frame.cast() key "{role.troupe.name} {role.place}" {
       <Performer role={role} frame={frame}/>
     }
     <Foreground/>
     <Spotlight frame={frame}/>
+    if is_dark { <Signs bill={bill} frame={frame}/> }
     <Audience frame={frame}/>
   </svg>
+}
+
+view Signs(bill: Bill, frame: Frame) {
+  <Scoreboard company={frame.company()}/>
+  <GrocersBalloon bill={bill} frame={frame}/>
 }
 
 view Performer(role: Role, frame: Frame) {
