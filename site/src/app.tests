@@ -81,6 +81,13 @@ test "the smallest penny climbs a ladder that's let down for her alone" {
   expect pennies[..11].all(other => other.height > pennies[11].height)
 }
 
+test "the strongmen tumble in front of the balloon and the board" {
+  tab = open_show()
+  scroll_to(tab, :grand_tumble, 16, progress: 0.3)
+  expect tab.count(css(".grocer ~ .shilling")) == 20
+  expect tab.count(css(".scoreboard ~ .shilling")) == 20
+}
+
 test "the ring, the bill and the headline all fit the window, and none covers another" {
   set_time_limit(2m)
   (width, height) = each((320, 568), (390, 800), (844, 390), (1024, 768), (1440, 680))

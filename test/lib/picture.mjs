@@ -67,6 +67,21 @@ export function contrast(one, other) {
   }
 }
 
+// Returns a function that gives how many times more light a box has in the second picture.
+export function brightening(one, other) {
+  return box => {
+    let [before, after] = [0, 0]
+    for (let y = Math.ceil(box.y); y < box.y + box.height; y++) {
+      for (let x = Math.ceil(box.x); x < box.x + box.width; x++) {
+        before += luminance(one, x, y)
+        after += luminance(other, x, y)
+      }
+    }
+
+    return after / before
+  }
+}
+
 function luminance({ width, pixels }, x, y) {
   const linear = channel => {
     const level = pixels[3 * (y * width + x) + channel] / 255
