@@ -22,9 +22,11 @@ await withTab(async tab => {
   await tab.addStyles(".shade { display: none } .face { stroke: none }")
   const titles = await tab.run(() => [...document.querySelectorAll("h1, h2")]
     .map(heading => [...heading.querySelectorAll("svg")].map(line => line.ariaLabel).join(" ")))
+  const placards = ["One shilling!", "Nineteen shillings and elevenpence", "The Pound!"]
+  assert(placards.every(title => titles.includes(title)))
 
   const faint = []
-  for (const title of ["One shilling!", "Nineteen shillings and elevenpence", "The Pound!"]) {
+  for (const title of new Set(titles)) {
     const least = await faintestIn(tab, titles.indexOf(title))
     if (!(3 <= least && least <= 21)) faint.push(`${title}: ${least.toFixed(1)} to 1`)
   }
