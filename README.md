@@ -34,6 +34,7 @@ It's written in Stet, whose pages are experimental, and has been tried only in C
   the poster.
 - No window that's at least 280 px wide scrolls sideways.
 - The spotlight darkens the ring, but not the speech balloons or the board.
+- The face of all wood type on a gold placard has a contrast of at least 3 to 1 with the gold.
 
 ## What's proved and what's tested
 

@@ -80,8 +80,8 @@ h2 span:last-child { color: var(--gold); }
 }
 
 .feat::before { color: var(--red); }
-.feat h2 { color: var(--cream); }
-.feat h2 span:last-child { --type-shade: var(--cream); color: var(--red); }
+.feat h2 { --type-shade: var(--cream); color: var(--teal); }
+.feat h2 span:last-child { color: var(--red); }
 
 @media (orientation: portrait), (max-width: 600px) and (min-height: 480px) {
   .act { --cue: 80svh; }
