@@ -31,7 +31,7 @@ It's written in Stet, whose pages are experimental, and has been tried only in C
   and the bill are wholly in view, and no button, headline or stamp covers a coin or a figure.
   Smaller windows keep working, but may be hard to read.
 - Where the whole bill won't fit, it folds to its last two lines, and appears whole at the foot of
-  the poster.
+  the poster. A line that's folded away leaves no ink, and those that are shown keep their tails.
 - No window that's at least 280 px wide scrolls sideways.
 - The spotlight darkens the ring, but not the speech balloons or the board.
 - The face of all wood type on a gold placard has a contrast of at least 3 to 1 with the gold.

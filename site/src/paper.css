@@ -112,6 +112,8 @@ ol, li { margin: 0; padding: 0; list-style: none; }
     flex-direction: column;
     justify-content: flex-end;
     height: 3.2em;
-    overflow: clip;
   }
+
+  /* Earlier lines are hidden, and not clipped, since a letter's tail hangs into the line below. */
+  .folding .entry:has(+ .entry + .entry) { opacity: 0; }
 }
