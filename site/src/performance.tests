@@ -158,6 +158,19 @@ test "a shorter window doesn't move the show on" {
   expect head_count(tab) == (0, 11, 11)
 }
 
+test "a pause at the end of a call is kept when the layout changes, or just the width" {
+  set_time_limit(2m)
+  tab = open_show()
+  tab.resize(1440, 900)
+  scroll_to(tab, :call, 14, progress: 0.99)
+  for (width, height) in [(683, 650), (280, 480), (1440, 900), (470, 480), (900, 480)] {
+    tab.resize(width, height)
+    wait(3s)
+    expect head_count(tab) == (0, 18, 10) and scoreboard(tab) == "0 18 10"
+    expect writing_in(tab, ".total") == ["so far", "-", "18", "10"]
+  }
+}
+
 test "the show keeps its place through any change of window" {
   set_time_limit(3m)
   tab = open_show()
