@@ -43,3 +43,13 @@ test "Play goes on to the elephant if the window grows on the way" {
   wait(9s)
   expect tab.is_visible("Play") and head_count(tab) == (1, 0, 0)
 }
+
+test "Play goes on if just the window's width changes" {
+  tab = open_show()
+  tab.resize(470, 480)
+  tab.click("Play")
+  wait(1s)
+  tab.resize(900, 480)
+  wait(3s)
+  expect tab.is_visible("Pause") and head_count(tab) == (0, 2, 10)
+}

@@ -192,6 +192,37 @@ test "the show keeps its place through any change of window" {
   }
 }
 
+test "however a window is dragged about, the show doesn't move by a pixel" {
+  set_time_limit(3m)
+  (move, priced, progress) = each((Move.call, 14, 0.998), (Move.mount, 15, 0.004))
+  tab = open_show()
+  tab.set_reduced_motion(true)
+  scroll_to(tab, move, priced, progress: progress)
+  (company, top) = (head_count(tab), tab.bounding_box(css("#show")).y)
+
+  // The width and the height change in turn.
+  for step in 0..24 {
+    tab.resize(280 + step / 2 * 173 % 700, 320 + (step + 1) / 2 * 89 % 400)
+    wait(300ms)
+    expect head_count(tab) == company
+  }
+
+  tab.resize(1280, 800)
+  wait(300ms)
+  expect tab.bounding_box(css("#show")).y == top
+}
+
+test "the encore's buttons stay in view when the whole bill appears above them" {
+  set_time_limit(2m)
+  tab = open_show()
+  scroll(tab, 99_999.0)
+  for (width, height) in [(390, 800), (1280, 800), (512, 510), (480, 320), (280, 480)] {
+    tab.resize(width, height)
+    wait(500ms)
+    expect 0.0 <= tab.bounding_box("Another bill").y < F64(height)
+  }
+}
+
 test "the title and the encore stay in view through any change of window" {
   set_time_limit(2m)
   (pixels, heading) = each((0.0, "The Astounding Final Penny"), (99_999.0, "Encore!"))
