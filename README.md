@@ -7,7 +7,7 @@ twenty shillings into the Pound, an elephant.
 Scroll down to run the show, and up to run it backward. **Play** scrolls for you until you take over.
 The seed is in the address, as in `?seed=1`, so a link shows a friend the same bill, and **Another
 bill** at the foot of the poster draws a new one. A missing or unreadable seed is replaced at random.
-If the window changes size, the show keeps its place.
+If the window changes size, the show keeps its place, even where the layout changes.
 
 It's written in Stet, whose pages are experimental, and has been tried only in Chromium.
 

@@ -49,14 +49,18 @@ task follow_scrolling {
   restart on @seed
 
   await next_draw()
+  var latest = scrolling.place(), chosen = latest
   loop {
-    place = scrolling.place()
-    @scrolled = place.fraction()
+    @scrolled = chosen.fraction()
     await Window.wait_for(["scroll", "resize"])
+    earlier = latest
+    latest = scrolling.place()
 
     // The poster stretches with the window, while the browser keeps its place in pixels.
-    if scrolling.place().is_resized_since(place) and not place.is_at_top {
-      scrolling.go_to(place.windows)
+    if latest.is_resized_since(earlier) {
+      scrolling.return_to(chosen)
+    } else if not latest.is_return_to(chosen) {
+      chosen = latest
     }
   }
 }
