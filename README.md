@@ -24,6 +24,7 @@ It's written in Stet, whose pages are experimental, and has been tried only in C
 - A price runs in by itself, in about a second, so that no pause finds it half in the ring.
   Scrolling back runs it out again.
 - The bill and the board carry a column when the ring does, so they may read 3s 18d before a tumble.
+- One performer may hide another inside a tumble.
 - The trembling follows the clock. It isn't a move, and scrolling back needn't retrace it.
 - The prices, whose ranges are in rules/wares.stet, are a guess at the 1930s.
 - No two seeds from 0 to 9,999 share a bill. Other seeds may.
@@ -87,8 +88,10 @@ These are **only tested**:
 - Nobody jumps, within a scene or between two. In seeds 0 to 9,999, which include all that the page
   draws for itself, each scene ends with every coin on stage and apart, and no two bills are the same.
 - The grocer and the headlines give the right prices, and each headline arrives with its ware.
-- The buttons, the address, reduced motion, and the layout at five sizes of window. Resizing keeps
-  the show's place, and the Paid stamp covers no figure.
+- The size of the bill's writing, what's in view, what's covered and the page's width. They're
+  measured at the end of a 19-line show, at 82 sizes of window, with and without a scroll bar.
+- The spotlight, the fold and the faces of the wood type, from photographs of seed 77.
+- The buttons, the address and reduced motion. Resizing keeps the show's place, to the pixel.
 
 These are **checked at run time**, where the page calls the rules: the playhead is a number, and a
 frame has called no more lines than its bill has. The alphabets panic at a character that they lack.
@@ -104,8 +107,9 @@ Everything in the ring is a function of the seed and one number, the playhead. I
 - performance.stet follows the address and the scroll bar, and autoplay.stet is the Play button.
   Both measure the scrolling through scrolling.stet.
 
-test/ has the scripts that judge photographs. They're in JavaScript, since a page test can't read a
-screenshot's pixels, and they need only Node and `chromium`, on the PATH or at CHROME_PATH.
+test/ has the scripts that judge photographs and measure the layout. They're in JavaScript, since a
+page test can't read a screenshot's pixels or a font's size, and they need only Node and `chromium`,
+on the PATH or at CHROME_PATH.
 
 Of Stet's parts it uses the look and icons. The bill doesn't use extra/data_table, which is for
 sorting, filtering and selecting: this one is a drawing of a sheet of paper, whose lines are inked a
