@@ -51,7 +51,10 @@ pub fn go_to(windows: F64) {
 // Goes back to a place that was measured in a window of another size.
 pub fn return_to(earlier: Place) {
   if earlier.is_at_top { return }
-  if earlier.is_at_foot { return Window.scroll("html", 0, box("html").height.to_int_clamped()) }
+  if earlier.is_at_foot {
+    return Window.scroll("html", 0, box("html").height.to_int_clamped())
+  }
+
   go_to(earlier.fraction() * place().end)
 }
 
