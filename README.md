@@ -8,6 +8,7 @@ Scroll down to run the show, and up to run it backward. **Play** scrolls for you
 The seed is in the address, as in `?seed=1`, so a link shows a friend the same bill, and **Another
 bill** at the foot of the poster draws a new one. A missing or unreadable seed is replaced at random.
 If the window changes size, the show keeps its place, even where the layout changes.
+**Write your own bill**, at the title and the encore, puts a visitor's own order in the ring.
 
 It's written in Stet, whose pages are experimental, and has been tried only in Chromium.
 
@@ -30,12 +31,50 @@ It's written in Stet, whose pages are experimental, and has been tried only in C
 - No two seeds from 0 to 9,999 share a bill. Other seeds may.
 - In a window of at least 280x480 or at least 480x320, nothing on the bill is under 10 px. The ring
   and the bill are wholly in view, and no button, headline or stamp covers a coin or a figure.
+  That goes for a visitor's bill too, and the order form fits the window and scrolls within it.
   Smaller windows keep working, but may be hard to read.
 - Where the whole bill won't fit, it folds to its last two lines, and appears whole at the foot of
   the poster. A line that's folded away leaves no ink, and those that are shown keep their tails.
 - No window that's at least 280 px wide scrolls sideways.
 - The spotlight darkens the ring, but not the speech balloons or the board.
 - The face of all wood type on a gold placard has a contrast of at least 3 to 1 with the gold.
+
+## A visitor's own bill
+
+**The form** stops Play. Cancel or Escape throws away what was typed, and changes nothing else.
+
+- An order has one to ten lines. A line with nothing but spaces in its three boxes is ignored.
+- A name has 1 to 18 characters, once spaces are trimmed and runs of them made single. It may have
+  a to z in either case, digits, spaces, hyphens, ampersands and apostrophes. It's written in lower
+  case, with ‘ and ’ made straight. Names may repeat.
+- Shillings are 0 to 19 and pence 0 to 11, in digits alone. An empty box is 0. A line costs at least
+  1d, and the order 19s 11d at most.
+- The form shows the total, and what's left or over. It leaves out a price that it can't read, and
+  says so.
+- An order that breaks a rule doesn't start, and each fault is explained beside its line. Nothing is
+  rounded or cut short. A good order starts at the empty ring.
+
+**The show** opens with the visitor's lines, in their order.
+
+- A name whose last word is a ware has that ware's picture and boast, and any other is a parcel. Only
+  a space ends a word. Sweets count as a ware, though no seed's bill has them.
+- If the order is short of 19s 11d, a placard announces its total, the grocer rules it off, and
+  Mrs Pym makes up the difference at the usual prices. She repeats no ware, and takes none that's the
+  last word of a visitor's line. If she can afford nothing more, she ends with sweets, at a shilling
+  or less. The same order always gets the same additions.
+- The finale is the same. The sweets and the last matches may appear even if the visitor has some.
+- One or two strongmen wait their turn beside the tower. Three or more run straight to their places.
+- Names are shown whole. One that's too wide for the bill or the balloon is written narrower, at the
+  same height.
+
+**The address** holds the order, as in `?order=goose.12.6_plum%20pudding.3.9_1%20lb%20tea.2.8`. Each
+line is `name.shillings.pence`, lines are joined by `_`, and the whole is percent-encoded. It's read
+by the form's rules.
+
+- A good order outranks a seed. With an unreadable or forbidden one, the page shows the seed's bill,
+  and says so at the title. That order stays in the address, where it can be mended.
+- On a visitor's bill, **Change my bill** reopens the form with its lines. **The same again** replays
+  it, **Another bill** draws an ordinary one, and Back returns to the visitor's.
 
 ## What's proved and what's tested
 
