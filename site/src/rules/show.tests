@@ -25,3 +25,17 @@ test "at each pose the ring holds the total as a grocer would write it" (seed: I
     expect scene.after == Company { pyramid: sum / 12, tower: sum % 12 }
   }
 }
+
+// The fingerprint was taken before visitors could write their own bills.
+test "the first ten thousand seeds keep their bills and their shows" {
+  var fingerprint = 0
+  for seed in 0..10_000 {
+    bill = Bill(seed)
+    var script = ""
+    for line in bill.lines { script.add("{line.ware.name} {line.price} ") }
+    for scene in scenes_of(bill) { script.add("{scene.move.name} ") }
+    for byte in script.bytes { fingerprint = (fingerprint * 131 + byte) % 1_000_000_007 }
+  }
+
+  expect fingerprint == 802_916_975
+}
