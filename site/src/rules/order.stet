@@ -1,0 +1,94 @@
+// A visitor's own order, and how it's read from what they typed.
+import ./money { Price, pence_per_pound, pence_per_shilling, shillings_per_pound }
+
+pub const most_lines = 10
+pub const longest_name = 18
+pub const most_pence = pence_per_pound - 1
+
+// This is a name as the grocer writes it.
+pub type Name = Text where 1 <= it.size <= longest_name and it.bytes.all(byte => can_write(byte))
+
+fn can_write(byte: u8) -> Bool { byte is 'a'..='z' | '0'..='9' | ' ' | '-' | '&' | '\'' }
+
+pub data Purchase { name: Name, price: Price }
+
+pub type Order { pub readonly purchases: List<Purchase> }
+  claim 1 <= @purchases.size <= 10
+  claim cost(@purchases) <= 19 * 12 + 11
+
+pub fn cost(purchases: [Purchase]) -> Int { purchases.sum(purchase => Int(purchase.price)) }
+
+// These are the three boxes of one line on the form, just as they were typed.
+pub data Row { name: Text = "", shillings: Text = "", pence: Text = "" }
+
+pub type RowFault = no_name | odd_character | long_name | bad_shillings | bad_pence | no_price
+
+pub type OrderFault = no_lines | too_many_lines | over(pence: Int)
+
+// Returns the order, unless `Row.faults` or `order_fault` has something to say about it.
+pub fn Order.read(rows: [Row]) -> Order? {
+  if rows.any(row => not row.faults().is_empty()) or order_fault(rows) is not none { return none }
+  Order { purchases: rows.filter_map(row => row.purchase()) }
+}
+
+pub fn Order.rows(self) -> List<Row> {
+  @purchases.map(purchase => Row {
+    name: purchase.name,
+    shillings: "{purchase.price / pence_per_shilling}",
+    pence: "{purchase.price % pence_per_shilling}",
+  })
+}
+
+pub fn order_fault(rows: [Row]) -> OrderFault? {
+  lines = rows.count(row => not row.is_blank())
+  if lines == 0 { return :no_lines }
+  if lines > most_lines { return :too_many_lines }
+  total = total_so_far(rows)
+  if total > most_pence { :over(total - most_pence) } else { none }
+}
+
+// This counts every price that can be read, whether or not its line has a name yet.
+pub fn total_so_far(rows: [Row]) -> Int { rows.filter_map(row => row.price()).sum() }
+
+pub fn Row.is_blank(self) -> Bool {
+  @name.is_blank() and @shillings.is_blank() and @pence.is_blank()
+}
+
+pub fn Row.faults(self) -> List<RowFault> {
+  var faults = List<RowFault>()
+  if @is_blank() { return faults }
+
+  name = tidy(@name)
+  if name.is_empty() {
+    faults.push(:no_name)
+  } else if not name.bytes.all(byte => can_write(byte)) {
+    faults.push(:odd_character)
+  } else if name.size > longest_name {
+    faults.push(:long_name)
+  }
+
+  if figure(@shillings, shillings_per_pound) is none { faults.push(:bad_shillings) }
+  if figure(@pence, pence_per_shilling) is none { faults.push(:bad_pence) }
+  if @price() == 0 { faults.push(:no_price) }
+  faults
+}
+
+fn Row.purchase(self) -> Purchase? {
+  Purchase { name: try Name.of(tidy(@name)), price: try Price.of(try @price()) }
+}
+
+pub fn Row.price(self) -> Int? {
+  shillings = try figure(@shillings, shillings_per_pound)
+  shillings * pence_per_shilling + try figure(@pence, pence_per_shilling)
+}
+
+// Reads a box that has to hold less than would be carried to the next column.
+fn figure(box: Str, carried_at: Int) -> Int? {
+  if box.is_blank() { return 0 }
+  number = try box.trim().bytes.parse_digits(10)
+  if number < carried_at { number } else { none }
+}
+
+fn tidy(name: Str) -> Text {
+  name.words().list().join(" ").lower_ascii().replace("‘", "'").replace("’", "'")
+}
