@@ -49,7 +49,7 @@ pub view Paper(bill: Bill, number: Int, frame: Frame, can_fold: Bool = false) {
 
 view Entry(line: Line, ink: Ink) {
   <li class="ruled entry">
-    <span><Handwriting text="{line.ware.measure} {line.ware.name}" written={ink.ware}/></span>
+    <span><Handwriting text={line.item.as_written()} written={ink.ware}/></span>
     <span></span>
     <Figure count={line.price / pence_per_shilling} unit="shillings" written={ink.price}/>
     <Figure count={line.price % pence_per_shilling} unit="pence" written={ink.price}/>

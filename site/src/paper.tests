@@ -1,12 +1,26 @@
 import test_tabs { css, wait }
 import ./helpers { head_count, open_show, scoreboard, scroll_to, writing_in }
 import ./lettering/pen_strokes { strokes }
+import ./lettering/wood_blocks { block }
+import ./rules/order { Name }
 import ./rules/wares { Ware }
 
 test "the grocer can write every ware" {
   for ware in Ware.all {
     for character in "{ware.measure} {ware.name}".chars { expect strokes(character).0 > 0.0 }
   }
+}
+
+test "the grocer can write, and the printer can set, every character that a name may have" {
+  var count = 0
+  for byte in 0..128 {
+    name = Name.of("{Char(u8(byte))}") else continue
+    for character in name.chars { expect strokes(character).0 > 0.0 }
+    for character in name.upper_ascii().chars { expect block(character).0 > 0.0 }
+    count += 1
+  }
+
+  expect count == 26 + 10 + 4
 }
 
 test "the bill keeps pace with the ring, and is unwritten on the way back" with test_tabs {

@@ -42,6 +42,8 @@ pub table strokes(character: Char) -> (F64, Text) {
   '8'  => (12, "M9-15Q4-20 2-14Q2-11 7-7Q11-1 4 0Q-2-2 4-8Q8-11 9-15")
   '9'  => (12, "M9-15Q3-20 1-12Q2-4 9-13L9.5-16L7 1")
   '-'  => (10, "M1-7L9-7.5")
+  '&'  => (16, "M14 0Q3-10 4-15Q7-20 9-15Q9-12 3-8Q-2-2 4 0Q10 0 13-9")
+  '\'' => (5, "M2-19Q3-16 1-13")
   ' '  => (9, "")
   else => panic("the grocer can't write this character")
 }

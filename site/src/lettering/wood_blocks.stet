@@ -45,6 +45,9 @@ pub table block(letter: Char) -> (F64, Text) {
   '9'  => (50, "M25 100Q2 100 2 78V71H17Q17 81 25 81T34 71V57Q28 62 20 62Q0 62 0 39V25Q0 0 25 0T50 26V74Q50 100 25 100ZM25 46Q34 46 34 37V28Q34 19 25 19T16 28V37Q16 46 25 46Z")
   '£'  => (58, "M33 0Q56 0 56 23V34H41V28Q41 19 34 19T26 28V45H40V58H26Q26 73 20 80H46V68H58V100H0V80Q10 76 10 58H1V45H10V25Q10 0 33 0Z")
   '!'  => (22, "M0 0H22V20L16 68H6L0 20ZM11 75L23 88L11 101L-1 88Z")
+  '&'  => (68, "M28 0Q48 0 48 21Q48 35 36 45L46 61Q48 57 48 54H43V40H68V54H62Q61 66 55 75L59 80H68V100H52L45 90Q37 100 25 100Q0 100 0 74Q0 57 15 45Q8 34 8 22Q8 0 28 0ZM28 15Q22 15 22 22Q22 27 27 33Q34 28 34 21Q34 15 28 15ZM23 58Q16 65 16 72Q16 82 26 82Q32 82 36 77Z")
+  '-'  => (30, "M0 42H30V60H0Z")
+  '\'' => (19, "M0 0H19V20L10 38H1L7 20H0Z")
   ' '  => (20, "")
   else => panic("the alphabet has no block for this letter")
 }

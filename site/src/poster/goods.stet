@@ -68,6 +68,15 @@ pub view Goods(shape: Shape) {
         <path class="teal" d="M-30-6H30V30H-30Z"/>
         <path d="M0-1L22 12L0 25L-22 12Z"/>
       }
+      :parcel => {
+        <path class="brown-paper" d="M-36-12L-22-26H36V20L22 34H-36Z"/>
+        <path fill="none" d="M-36-12H22V34M22-12L36-26M22-12L29 4L36-26"/>
+        <path
+          class="string"
+          d="M-8 34V-12L6-26M-36 12H22L36-2M-1-19C-28-46-30-16-1-19C10-50 32-30-1-19"
+        />
+        <path d="M1 18H16V28H1Z"/>
+      }
     }
   </g>
 }

@@ -81,9 +81,10 @@ const lead_ins: List<Text> = [
 ]
 
 fn ware_headline(line: Line, number: Int) -> Headline {
-  (title, boast) = billing(line.ware)
+  (title, boast) =
+    line.item.ware().map(ware => billing(ware)) else parcel_billings[number % parcel_billings.size]
   lead_in = lead_ins[if number == 0 { 0 } else { 1 + (number - 1) % (lead_ins.size - 1) }]
-  Headline { lead_in, big_words: [title, line.ware.name], boast, purchase: line }
+  Headline { lead_in, big_words: [title, line.item.name()], boast, purchase: line }
 }
 
 const cries: List<Text> = ["Allez oop!", "Hey presto!", "Hoop la!", "Over they go!", "Carry one!"]
@@ -119,6 +120,20 @@ fn tumble_headline(scene: Scene) -> Headline {
     "{cries[place % cries.size]} A dozen acrobats go up, and down comes {strongmen[place]}.",
   )
 }
+
+// There's one for each line that an order can have.
+const parcel_billings: List<(Text, Text)> = [
+  ("Mysterious", "Appears under brown paper, to spare the nerves of the public."),
+  ("Inscrutable", "Has been shaken, weighed and sniffed, and has admitted nothing."),
+  ("Escaping", "Bound in four yards of string. Will be out by teatime."),
+  ("Unrivalled", "Engaged by special order, and kept under the counter until tonight."),
+  ("Celebrated", "Travels incognito, to avoid the crowds."),
+  ("Prodigious", "Took three shop boys to wrap, and one is still missing."),
+  ("Audacious", "Arrives this way up, in defiance of the Post Office."),
+  ("Peerless", "The only one in the shop, and the grocer has looked twice."),
+  ("Phenomenal", "Sealed with wax before a committee of the audience."),
+  ("Sensational", "Patrons are begged not to pull the string."),
+]
 
 table billing(ware: Ware) -> (Text, Text) {
   :tea       => ("Tremendous", "Plunges nightly into boiling water, and comes out stronger.")

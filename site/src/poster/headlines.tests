@@ -1,4 +1,5 @@
 import ../lettering/wood_blocks { block }
+import ../rules/order { most_lines }
 import ../rules/show { scenes_of }
 
 test "every line has its headline, which can be set in wood type" (seed: Int) {
@@ -27,4 +28,13 @@ test "each ware's headline starts where the ware is called, and the last ends wi
   }
 
   expect starts == calls and poster_length == show_length
+}
+
+test "a visitor's line has the boast of the ware that it ends with, or else a parcel's" {
+  tea = ware_headline(Line { item: :ordered("1 lb tea"), price: 32 }, 2)
+  expect tea.big_words == ["Tremendous", "1 lb tea"] and tea.boast == billing(:tea).1
+
+  cakes = Line { item: :ordered("tea cakes"), price: 5 }
+  boasts = Set.of(List.filled_by(most_lines, number => ware_headline(cakes, number).boast))
+  expect boasts.size == most_lines and not Ware.all.any(ware => boasts.has(billing(ware).1))
 }

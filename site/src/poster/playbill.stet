@@ -25,7 +25,7 @@ view Purchase(line: Line) {
   <svg class="medallion" viewBox="-66 -66 132 132" aria-hidden="true">
     <circle class="lights" r="62"/>
     <circle class="disc" r="55"/>
-    <Goods shape={line.ware.shape}/>
+    <Goods shape={line.item.shape()}/>
   </svg>
   <p class="price">{money.in_words(line.price)}</p>
 }

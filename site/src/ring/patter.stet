@@ -10,7 +10,7 @@ pub fn grocers_cry(bill: Bill, frame: Frame) -> (Text, Text) {
     :overture => ("Good evening, and", "watch closely!")
     :call | :enter | :mount | :climb => {
       line = bill.lines[scene.called() - 1]
-      ("For the {line.ware.name},", "{money.in_words(line.price)}!")
+      ("For the {line.item.name()},", "{money.in_words(line.price)}!")
     }
     :pose => ("Which makes", "{money.in_words(scene.after.worth())}!")
     :tumble if frame.progress < flash => ("Twelve pence,", "and…")

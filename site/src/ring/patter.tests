@@ -5,7 +5,7 @@ test "the grocer calls each line's price, and then the sum so far" (seed: Int) {
   var script = List<(Text, Text)>(), sum = 0
   for line in bill.lines[..bill.lines.size - 1] {
     sum += line.price
-    script.push(("For the {line.ware.name},", "{money.in_words(line.price)}!"))
+    script.push(("For the {line.item.name()},", "{money.in_words(line.price)}!"))
     if sum < 239 { script.push(("Which makes", "{money.in_words(sum)}!")) }
   }
 

@@ -26,7 +26,7 @@ pub view Grocer(bill: Bill, frame: Frame) {
     <GrocersHead/>
     if called > 0 {
       <g transform="translate(-48 -180) scale({(0.78 * ware_scale).to_fixed(2)}) translate(0 -33)">
-        <Goods shape={bill.lines[called - 1].ware.shape}/>
+        <Goods shape={bill.lines[called - 1].item.shape()}/>
       </g>
     }
   </g>

@@ -1,5 +1,6 @@
 // Makes the shopping list for a seed.
 import random { Rng }
+import ./item { Item }
 import ./money { Price, pence_per_pound }
 import ./wares { Ware }
 
@@ -12,29 +13,35 @@ const full_basket = pence_per_pound * 4 / 5
 const staples: List<Ware> = [:tea, :bacon, :candles]
 const sundries = Ware.all.filter(ware => ware != :matches and not staples.has(ware))
 
-pub data Line { ware: Ware, price: Price }
+pub data Line { item: Item, price: Price }
 
 pub type Bill { pub readonly lines: List<Line> }
   // The last line is a penny box of matches, and the rest come to nineteen and elevenpence.
-  claim @lines.size >= 2 and @lines[@lines.size - 1] == Line { ware: :matches, price: 1 }
+  claim @lines.size >= 2 and @lines[@lines.size - 1] == Line { item: :stocked(:matches), price: 1 }
   claim total(@lines[..@lines.size - 1]) == 19 * 12 + 11
   // No price is bent out of its ware's range to make the sum come right.
-  claim every line in @lines { line.ware.low <= line.price <= line.ware.high }
+  claim every line in @lines { is_believable(line) }
   claim @lines.size <= 240
+
+// A visitor may name any price, but the shop's are in their ranges.
+spec fn is_believable(line: Line) -> Bool {
+  if line.item is :stocked(ware) { ware.low <= line.price <= ware.high } else { true }
+}
 
 pub fn Bill.new(seed: Int) -> Bill {
   claim terminates
   claim never panics
 
   // It opens with tea, bacon and candles, and repeats no ware.
-  spec wares = result.lines.map(line => line.ware)
-  claim wares.size > 3 and wares[..3] == [Ware.tea, :bacon, :candles]
-  claim every ware: Ware { wares.count_of(ware) <= 1 }
+  spec items = result.lines.map(line => line.item)
+  claim items.size > 3 and items[..3] == [Item.stocked(:tea), :stocked(:bacon), :stocked(:candles)]
+  claim every item in items { item is :stocked(_) }
+  claim every ware: Ware { items.count_of(:stocked(ware)) <= 1 }
 
   var rng = random.new(seed)
   basket = fill_basket(edit rng)
   var lines = price_up(basket, edit rng)
-  lines.push(Line { ware: :matches, price: 1 })
+  lines.push(Line { item: :stocked(:matches), price: 1 })
   Bill { lines }
 }
 
@@ -80,8 +87,8 @@ fn fill_basket(edit rng: Rng) -> List<Ware> {
 fn price_up(basket: [Ware], edit rng: Rng) -> List<Line> {
   proved require cheapest(basket) <= penny_short <= dearest(basket)
   claim total(result) == penny_short
-  claim result.map(line => line.ware) == basket
-  claim every line in result { line.ware.low <= line.price <= line.ware.high }
+  claim result.map(line => line.item) == basket.map(ware => Item.stocked(ware))
+  claim every line in result { is_believable(line) }
 
   var lines = List<Line>()
   for at, ware in basket {
@@ -90,7 +97,7 @@ fn price_up(basket: [Ware], edit rng: Rng) -> List<Line> {
     left = penny_short - total(lines)
     rest = basket[at + 1..]
     price = rng.between(max(ware.low, left - dearest(rest)), min(ware.high, left - cheapest(rest)))
-    lines.push(Line { ware, price })
+    lines.push(Line { item: :stocked(ware), price })
   }
 
   lines

@@ -1,10 +1,10 @@
 test "a bill opens with the staples, repeats nothing, and is a penny short" (seed: Int) {
   lines = Bill(seed).lines
-  wares = lines.map(line => line.ware)
-  expect wares[..3] == [Ware.tea, :bacon, :candles]
-  expect Set.of(wares).size == wares.size
+  items = lines.map(line => line.item)
+  expect items[..3] == [Item.stocked(:tea), :stocked(:bacon), :stocked(:candles)]
+  expect Set.of(items).size == items.size
   expect total(lines[..lines.size - 1]) == 239
-  expect lines.last() == Line { ware: :matches, price: 1 }
+  expect lines.last() == Line { item: :stocked(:matches), price: 1 }
 }
 
 test "the first ten thousand seeds all make different bills" {

@@ -32,7 +32,7 @@ test "the first ten thousand seeds keep their bills and their shows" {
   for seed in 0..10_000 {
     bill = Bill(seed)
     var script = ""
-    for line in bill.lines { script.add("{line.ware.name} {line.price} ") }
+    for line in bill.lines { script.add("{line.item.name()} {line.price} ") }
     for scene in scenes_of(bill) { script.add("{scene.move.name} ") }
     for byte in script.bytes { fingerprint = (fingerprint * 131 + byte) % 1_000_000_007 }
   }

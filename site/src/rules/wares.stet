@@ -14,6 +14,7 @@ pub type Shape =
   | wedge
   | eggs
   | matchbox
+  | parcel
 
 // A believable price for the measure is anything from `low` to `high` pence.
 pub table Ware | measure: Str | low: Price | high: Price | shape: Shape {
