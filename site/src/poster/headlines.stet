@@ -162,5 +162,6 @@ table billing(ware: Ware) -> (Text, Text) {
   :currants  => ("Venerable", "The oldest grapes in captivity.")
   :soap      => ("Uncatchable", "The great escapologist. No hand can hold it.")
   :mustard   => ("Volcanic", "Has made grown colonels weep.")
+  :sweets    => ("Death-defying", "Put their heads into the jaws of a small boy, twice nightly.")
   :matches   => ("Forgotten", "The smallest purchase ever exhibited, and the most striking.")
 }

@@ -1,7 +1,8 @@
-// Makes the shopping list for a seed.
+// Makes the shopping list for a seed, or for a visitor's order.
 import random { Rng }
-import ./item { Item }
+import ./item { Item, ware_named }
 import ./money { Price, pence_per_pound }
+import ./order { Order, Purchase, cost }
 import ./wares { Ware }
 
 const penny_short = pence_per_pound - 1
@@ -11,11 +12,15 @@ const penny_short = pence_per_pound - 1
 const full_basket = pence_per_pound * 4 / 5
 
 const staples: List<Ware> = [:tea, :bacon, :candles]
-const sundries = Ware.all.filter(ware => ware != :matches and not staples.has(ware))
+
+// Sweets and matches are kept at the till.
+const shelves = Ware.all.filter(ware => ware != :sweets and ware != :matches)
+const sundries = shelves.filter(ware => not staples.has(ware))
 
 pub data Line { item: Item, price: Price }
 
-pub type Bill { pub readonly lines: List<Line> }
+// It opens with `own_lines` from a visitor's order, of which a seed's bill has none.
+pub type Bill { pub readonly lines: List<Line>, pub readonly own_lines: Size = 0 }
   // The last line is a penny box of matches, and the rest come to nineteen and elevenpence.
   claim @lines.size >= 2 and @lines[@lines.size - 1] == Line { item: :stocked(:matches), price: 1 }
   claim total(@lines[..@lines.size - 1]) == 19 * 12 + 11
@@ -40,9 +45,22 @@ pub fn Bill.new(seed: Int) -> Bill {
 
   var rng = random.new(seed)
   basket = fill_basket(edit rng)
-  var lines = price_up(basket, edit rng)
+  var lines = price_up(basket, penny_short, edit rng)
   lines.push(Line { item: :stocked(:matches), price: 1 })
   Bill { lines }
+}
+
+pub fn Bill.for_order(order: Order) -> Bill {
+  var lines =
+    order.purchases.map(purchase => Line { item: :ordered(purchase.name), price: purchase.price })
+
+  // The shortfall is the seed, so the same order always gets the same additions.
+  shortfall = penny_short - cost(order.purchases)
+  var rng = random.new(shortfall)
+  basket = top_up(shortfall, shelves_without(order.purchases), edit rng)
+  lines.append(price_up(basket, shortfall, edit rng))
+  lines.push(Line { item: :stocked(:matches), price: 1 })
+  Bill { lines, own_lines: order.purchases.size }
 }
 
 pub fn total(lines: [Line]) -> Int { lines.sum(line => Int(line.price)) }
@@ -83,18 +101,42 @@ fn fill_basket(edit rng: Rng) -> List<Ware> {
   basket
 }
 
+fn shelves_without(purchases: [Purchase]) -> List<Ware> {
+  var shelf = copy shelves
+  for purchase in purchases {
+    if ware_named(purchase.name) is some(ware) and shelf.find(ware) is some(at) {
+      _ = shelf.remove(at)
+    }
+  }
+
+  shelf
+}
+
+// Mrs Pym takes whatever she can afford, until her basket can be priced up to the shortfall.
+fn top_up(shortfall: Int, take shelf: List<Ware>, edit rng: Rng) -> List<Ware> {
+  rng.shuffle(edit shelf)
+  var basket = List<Ware>()
+  while dearest(basket) < shortfall {
+    left = shortfall - cheapest(basket)
+    at = shelf.find_where(ware => ware.low <= left) else return basket + [Ware.sweets]
+    basket.push(shelf.remove(at))
+  }
+
+  basket
+}
+
 // Draws each price from those that leave the rest of the basket able to make up the difference.
-fn price_up(basket: [Ware], edit rng: Rng) -> List<Line> {
-  proved require cheapest(basket) <= penny_short <= dearest(basket)
-  claim total(result) == penny_short
+fn price_up(basket: [Ware], sum: Int, edit rng: Rng) -> List<Line> {
+  proved require cheapest(basket) <= sum <= dearest(basket)
+  claim total(result) == sum
   claim result.map(line => line.item) == basket.map(ware => Item.stocked(ware))
   claim every line in result { is_believable(line) }
 
   var lines = List<Line>()
   for at, ware in basket {
-    invariant cheapest(basket[at..]) <= penny_short - total(lines) <= dearest(basket[at..])
+    invariant cheapest(basket[at..]) <= sum - total(lines) <= dearest(basket[at..])
 
-    left = penny_short - total(lines)
+    left = sum - total(lines)
     rest = basket[at + 1..]
     price = rng.between(max(ware.low, left - dearest(rest)), min(ware.high, left - cheapest(rest)))
     lines.push(Line { item: :stocked(ware), price })

@@ -44,5 +44,6 @@ pub table Ware | measure: Str | low: Price | high: Price | shape: Shape {
   currants     | "2 lb"       | 12         | 17          | :packet
   soap         | "3 bars"     | 11         | 17          | :packet
   mustard      | "1 tin"      | 6          | 10          | :tin
+  sweets       | "1 bag"      | 1          | 12          | :jar
   matches      | "1 box"      | 1          | 1           | :matchbox
 }
