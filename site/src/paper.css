@@ -50,6 +50,18 @@ ol, li { margin: 0; padding: 0; list-style: none; }
 .ruled > span { display: flex; align-items: end; }
 .ruled > span + span { justify-content: center; border-left: 1px solid var(--rule); }
 
+/* The grocer rules off a visitor's order just below the printed line. */
+.entry { position: relative; }
+
+hr {
+  position: absolute;
+  top: 100%;
+  left: 0;
+  margin: 0;
+  border: 0;
+  border-top: 0.14em solid #1d2a5c;
+}
+
 .heads {
   border-top: 3px double var(--rule);
   border-bottom-color: var(--rule);

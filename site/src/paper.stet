@@ -23,7 +23,7 @@ pub view Paper(bill: Bill, number: Int, frame: Frame, can_fold: Bool = false) {
     <ol>
       for at in 0..bill.lines.size {
         if entries.get(at) is some(entry) {
-          <Entry line={entry.line} ink={entry.ink}/>
+          <Entry line={entry.line} ink={entry.ink} ruled={entry.ruled}/>
         } else {
           <li class="ruled blank" aria-hidden="true">
             for _ in 0..4 { <span></span> }
@@ -47,12 +47,13 @@ pub view Paper(bill: Bill, number: Int, frame: Frame, can_fold: Bool = false) {
   </section>
 }
 
-view Entry(line: Line, ink: Ink) {
+view Entry(line: Line, ink: Ink, ruled: F64) {
   <li class="ruled entry">
     <span><Handwriting text={line.item.as_written()} written={ink.ware}/></span>
     <span></span>
     <Figure count={line.price / pence_per_shilling} unit="shillings" written={ink.price}/>
     <Figure count={line.price % pence_per_shilling} unit="pence" written={ink.price}/>
+    if ruled > 0.0 { <hr style.width="{100.0 * ruled}%"/> }
   </li>
 }
 

@@ -135,11 +135,12 @@ test "scrolling back through every scene finds each shape in the ring and the bi
   expect scenes_not_undone(tab, show, stops, css("#pinned *"), 300ms) == []
 }
 
+// Only a visitor's bill is ruled off.
 test "gliding back undoes every kind of move" {
   set_time_limit(5m)
   show = scenes_of(Bill(40))
   stops = Move.all
-    .filter(move => move != :enter)
+    .filter(move => move is not :enter | :rule_off)
     .map(move => show.find_last_where(scene => scene.move == move) else panic("no such scene"))
     .sorted()
 

@@ -1,5 +1,6 @@
 // The poster's boasts.
 import ../rules/bill { Bill, Line }
+import ../rules/money
 import ../rules/show { Scene }
 import ../rules/timeline
 import ../rules/wares { Ware }
@@ -37,6 +38,7 @@ fn announce(scene: Scene, bill: Bill) -> Headline? {
       "And over they go, into the twentieth shilling.",
     )
     :tumble => tumble_headline(scene)
+    :rule_off => order_headline(scene)
     :tremble => headline(
       "The whole company, at",
       ["Nineteen", "shillings and", "elevenpence"],
@@ -85,6 +87,16 @@ fn ware_headline(line: Line, number: Int) -> Headline {
     line.item.ware().map(ware => billing(ware)) else parcel_billings[number % parcel_billings.size]
   lead_in = lead_ins[if number == 0 { 0 } else { 1 + (number - 1) % (lead_ins.size - 1) }]
   Headline { lead_in, big_words: [title, line.item.name()], boast, purchase: line }
+}
+
+fn order_headline(scene: Scene) -> Headline {
+  total = money.in_words(scene.after.worth())
+  (first, last) = total.cut_last(' ')
+  headline(
+    "Your order comes to",
+    if last is some(word) { [first, word] } else { [first] },
+    "Mr Tupper rules it off. But here comes Mrs Pym, with an eye on his shelves.",
+  )
 }
 
 const cries: List<Text> = ["Allez oop!", "Hey presto!", "Hoop la!", "Over they go!", "Carry one!"]

@@ -1,5 +1,6 @@
 import ../lettering/wood_blocks { block }
 import ../rules/order { most_lines }
+import ../rules/samples { bill_of }
 import ../rules/show { scenes_of }
 
 test "every line has its headline, which can be set in wood type" (seed: Int) {
@@ -37,4 +38,14 @@ test "a visitor's line has the boast of the ware that it ends with, or else a pa
   cakes = Line { item: :ordered("tea cakes"), price: 5 }
   boasts = Set.of(List.filled_by(most_lines, number => ware_headline(cakes, number).boast))
   expect boasts.size == most_lines and not Ware.all.any(ware => boasts.has(billing(ware).1))
+}
+
+test "a placard announces the total of every short order, in words that can be set" {
+  for pence in 1..239 {
+    bill = bill_of([("goose", pence)])
+    [placard] = headlines(bill, scenes_of(bill)).filter(it => it.lead_in == "Your order comes to")
+      else panic("there isn't just one placard")
+    expect placard.big_words.join(" ") == money.in_words(pence)
+    for letter in money.in_words(pence).upper_ascii().chars { expect block(letter).0 > 0.0 }
+  }
 }

@@ -16,7 +16,7 @@ pub fn pose_of(role: Role, frame: Frame) -> Pose {
   }
 
   match frame.scene.move {
-    :pose => Pose { ..pose, flourish: hump(frame.progress) }
+    :pose | :rule_off => Pose { ..pose, flourish: hump(frame.progress) }
     :call | :climb => sway(pose, 12.0 * swing(frame.progress, 1))
     :tremble | :remember => sway(pose, 34.0 * swing(frame.progress, 2))
     :ladder if role.troupe != :waiting_pence =>

@@ -13,6 +13,7 @@ pub fn grocers_cry(bill: Bill, frame: Frame) -> (Text, Text) {
       ("For the {line.item.name()},", "{money.in_words(line.price)}!")
     }
     :pose => ("Which makes", "{money.in_words(scene.after.worth())}!")
+    :rule_off => ("Your order makes", "{money.in_words(scene.after.worth())}!")
     :tumble if frame.progress < flash => ("Twelve pence,", "and…")
     :tumble => ("Twelve pence,", "one shilling!")
     :tremble => ("Steady, lads.", "Will that be all, madam?")

@@ -57,7 +57,7 @@ view GrocersHead() {
 }
 
 pub view Audience(frame: Frame) {
-  is_cheering = frame.scene.move is :pose | :ovation
+  is_cheering = frame.scene.move is :pose | :rule_off | :ovation
   bounce = if is_cheering {
     swing(frame.progress, if frame.scene.move == :pose { 1 } else { 5 })
   } else {

@@ -63,6 +63,11 @@ pub fn Bill.for_order(order: Order) -> Bill {
   Bill { lines, own_lines: order.purchases.size }
 }
 
+// Says whether so many lines make up an order that Mrs Pym goes on to add to.
+pub fn Bill.is_ruled_off_after(self, count: Int) -> Bool {
+  0 < count and count == @own_lines and count < @lines.size - 1
+}
+
 pub fn total(lines: [Line]) -> Int { lines.sum(line => Int(line.price)) }
 
 // The running total reaches a pound with the last line, and not before.

@@ -7,7 +7,8 @@ import ./show { is_honest }
 // How much of each part of a line has been written.
 pub data Ink { ware: F64 = 1.0, price: F64 = 1.0 }
 
-pub data Entry { line: Line, ink: Ink }
+// `ruled` is how far the pen has got across the page, in ruling off a visitor's order below it.
+pub data Entry { line: Line, ink: Ink, ruled: F64 }
 
 pub fn entries_at(bill: Bill, frame: Frame) -> List<Entry> {
   require frame.scene.called() <= bill.lines.size
@@ -36,7 +37,13 @@ pub fn entries_at(bill: Bill, frame: Frame) -> List<Entry> {
   List.filled_by(called, at => Entry {
     line: bill.lines[at],
     ink: if at == called - 1 { ink_on_last_line(frame) } else { Ink {} },
+    ruled: if bill.is_ruled_off_after(at + 1) { ruling_below(at + 1, frame) } else { 0.0 },
   })
+}
+
+fn ruling_below(lines: Int, frame: Frame) -> F64 {
+  if frame.scene.called() > lines { return 1.0 }
+  if frame.scene.move == :rule_off { min(1.0, 2.0 * frame.progress) } else { 0.0 }
 }
 
 fn ink_on_last_line(frame: Frame) -> Ink {

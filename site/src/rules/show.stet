@@ -12,6 +12,7 @@ pub type Move =
   | climb         // Pennies climb the tower.
   | tumble        // Twelve pennies become a shilling.
   | pose          // Everyone holds still for applause.
+  | rule_off      // The pose at the end of a visitor's order, if there's more to come.
   | tremble       // The pose at nineteen and elevenpence.
   | remember      // The customer calls for matches.
   | ladder        // The last penny's climb.
@@ -57,7 +58,7 @@ spec fn is_as_billed(scene: Scene) -> Bool {
   Scene { move, before, after, .. } = scene
   match move {
     // So every twelve pennies have tumbled before the next ware is called.
-    :overture | :call | :pose | :tremble | :remember | :ovation =>
+    :overture | :call | :pose | :rule_off | :tremble | :remember | :ovation =>
       is_settled(before) and after == before
     :enter => is_settled(before)
       and before == Company { ..after, waiting_shillings: 0, waiting_pence: 0 }
@@ -159,7 +160,7 @@ spec fn most_scenes_left(scene: Scene, bill: Bill) -> Int {
     :climb | :ladder if scene.after.tower == 12 => 3
     :tumble => 2
     :climb | :ladder | :grand_tumble => 1
-    :overture | :pose | :tremble | :ovation => 0
+    :overture | :pose | :rule_off | :tremble | :ovation => 0
   }
 }
 
@@ -167,7 +168,7 @@ spec fn most_scenes_left(scene: Scene, bill: Bill) -> Int {
 spec fn can_follow(scene: Scene, bill: Bill) -> Bool {
   lines_left = bill.lines.size - scene.priced
   is_honest(scene, bill) and is_as_billed(scene) and match scene.move {
-    :overture | :pose | :call => lines_left > 1
+    :overture | :pose | :rule_off | :call => lines_left > 1
     :tremble | :remember => lines_left == 1
     :enter => lines_left > 0 or scene.after == Company { pyramid: 19, tower: 11, waiting_pence: 1 }
     :tumble => lines_left > 0 or scene.after == Company { pyramid: 20 }
@@ -190,14 +191,14 @@ fn scene_after(scene: Scene, bill: Bill) -> Scene {
   }
 
   before = scene.after
-  move = next_move(scene.move, before, bill.lines.size - scene.priced)
+  move = next_move(scene, bill)
   after = match move {
     :enter => before.joined_by(bill.lines[scene.priced].price)
     :mount => before.with_shillings_up()
     :climb | :ladder => before.with_pence_up()
     :tumble => before.with_pence_carried()
     :grand_tumble => before.with_shillings_carried()
-    :overture | :call | :pose | :tremble | :remember | :ovation => before
+    :overture | :call | :pose | :rule_off | :tremble | :remember | :ovation => before
   }
 
   Scene {
@@ -208,7 +209,8 @@ fn scene_after(scene: Scene, bill: Bill) -> Scene {
   }
 }
 
-fn next_move(last: Move, company: Company, lines_left: Int) -> Move {
+fn next_move(scene: Scene, bill: Bill) -> Move {
+  (last, company, lines_left) = (scene.move, scene.after, bill.lines.size - scene.priced)
   if last is :call | :remember { return :enter }
   if company.waiting_shillings > 0 { return :mount }
   if company.tower == pence_per_shilling { return :tumble }
@@ -217,13 +219,15 @@ fn next_move(last: Move, company: Company, lines_left: Int) -> Move {
   }
 
   if company.pyramid == shillings_per_pound { return :grand_tumble }
-  between_acts(lines_left, last is :overture | :pose | :tremble)
+  has_posed = last is :overture | :pose | :rule_off | :tremble
+  between_acts(lines_left, has_posed, bill.is_ruled_off_after(scene.priced))
 }
 
-table between_acts(lines_left: Int, has_posed: Bool) -> Move {
-  0 | _     => :ovation
-  1 | false => :tremble
-  1 | true  => :remember
-  _ | false => :pose
-  _ | true  => :call
+table between_acts(lines_left: Int, has_posed: Bool, ends_order: Bool) -> Move {
+  0 | _     | _     => :ovation
+  1 | false | _     => :tremble
+  1 | true  | _     => :remember
+  _ | false | false => :pose
+  _ | false | true  => :rule_off
+  _ | true  | _     => :call
 }

@@ -1,3 +1,5 @@
+import ./samples { bill_of }
+
 // Seed 1 begins with tea at 2s 10d and bacon at 1s 8d.
 test "bacon's pennies fill the tower, tumble, and start another" {
   scenes = scenes_of(Bill(1))[..13]
@@ -38,4 +40,18 @@ test "the first ten thousand seeds keep their bills and their shows" {
   }
 
   expect fingerprint == 802_916_975
+}
+
+test "a short order is ruled off once, after its last line, and a full one never is" {
+  for pence in 2..=239 {
+    scenes = scenes_of(bill_of([("matches", 1), ("goose", pence - 1)]))
+    ruled_off =
+      scenes.filter(scene => scene.move == :rule_off).map(scene => (Int(scene.priced), scene.after))
+    expect ruled_off
+      == if pence == 239 { [] } else { [(2, Company { pyramid: pence / 12, tower: pence % 12 })] }
+
+    // The visitor's matches are a penny like any other.
+    expect scenes[..5].map(scene => scene.move) == [Move.overture, :call, :enter, :climb, :pose]
+    expect scenes[scenes.size - 7..].map(scene => scene.move) == finale
+  }
 }

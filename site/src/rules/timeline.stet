@@ -24,7 +24,7 @@ pub fn length(scene: Scene) -> Size {
     :climb => 18 + 4 * (scene.after.tower - scene.before.tower).abs()
     :tumble => if scene.is_finale() { 120 } else { 70 }
     :pose => 14
-    :tremble | :remember => 100
+    :rule_off | :tremble | :remember => 100
     :ladder => 220
     :grand_tumble => 190
     :ovation => 110
