@@ -10,6 +10,7 @@ pub fn pose_of(role: Role, frame: Frame) -> Pose {
     :pound => pound(frame)
     :pyramid => pyramid_shilling(role.place, frame)
     :tower => tower_penny(role, frame)
+    :waiting_shillings if is_crowd(frame) => one_of_crowd(role.place, frame)
     :waiting_shillings => waiting_shilling(role.place, frame)
     :waiting_pence if is_star(role, frame) => star(frame)
     :waiting_pence => waiting_penny(role.place, frame)
@@ -52,6 +53,23 @@ fn waiting_shilling(place: Int, frame: Frame) -> Pose {
   if frame.scene.move == :enter { return run_in(mark, frame) }
   part = in_turn(frame.progress, place, before.waiting_shillings)
   vault(mark, marks.in_pyramid(before.pyramid + place), part)
+}
+
+fn is_crowd(frame: Frame) -> Bool {
+  frame.company().waiting_shillings > marks.shilling_queue_length
+}
+
+// Strongmen who are too many to queue go straight to their places, and there they flex in turn.
+fn one_of_crowd(place: Int, frame: Frame) -> Pose {
+  company = frame.company()
+  mark = marks.in_pyramid(company.pyramid + place)
+  part = in_turn(frame.progress, place, company.waiting_shillings)
+  if frame.scene.move == :mount {
+    return Pose { ..mark, flourish: hump(part), scale: 1.0 + 0.2 * hump(part) }
+  }
+
+  start = Pose { ..marks.in_pyramid(0), x: marks.wings }
+  if mark.y == start.y { start.run(mark, part, 4) } else { start.somersault(mark, part, 150.0) }
 }
 
 // A strongman springs up beside the tower, somersaults through the gap that it makes for him, and
@@ -124,7 +142,7 @@ pub fn star(frame: Frame) -> Pose {
 fn tower_penny(role: Role, frame: Frame) -> Pose {
   mark = if is_star(role, frame) { marks.star_on_top } else { marks.in_tower(role.place) }
   match frame.scene.move {
-    :mount if role.place >= marks.pennies_below_gap => {
+    :mount if role.place >= marks.pennies_below_gap and not is_crowd(frame) => {
       aloft = Pose { ..mark, y: mark.y - marks.gap_height, flourish: 1.0, tuck: 1.0 }
       mark.slide(aloft, ease(hump(phase(frame.progress, 0.1, 1.0))))
     }

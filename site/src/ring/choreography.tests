@@ -1,14 +1,27 @@
 import ../rules/bill { Bill }
 import ../rules/company { Company }
-import ../rules/show { Scene, scenes_of }
-import ../rules/wares { Ware }
+import ../rules/samples { bill_of }
+import ../rules/show { Move, Scene, scenes_of }
 
 fn poses(frame: Frame) -> List<Pose> { frame.cast().map(role => pose_of(role, frame)) }
 
 fn distance(a: Pose, b: Pose) -> F64 { (a.x - b.x).hypot(a.y - b.y) }
 
 test "each scene ends with everyone on their own mark for the next" {
-  scenes = scenes_of(Bill(each(0..12)))
+  expect_no_jumps_between(scenes_of(Bill(each(0..12))))
+}
+
+test "a crowd of any size ends each scene on its marks for the next" {
+  for shillings in 1..20 {
+    expect_no_jumps_between(scenes_of(bill_of([("hat", 11), ("boots", 12 * shillings)])))
+    expect_no_jumps_between(scenes_of(bill_of([
+      ("hat", 235 - 12 * shillings),
+      ("boots", 12 * shillings + 4),
+    ])))
+  }
+}
+
+fn expect_no_jumps_between(scenes: [Scene]) {
   for at in 1..scenes.size {
     ending = poses(Frame { scene: scenes[at - 1], progress: 1.0 })
 
@@ -31,9 +44,10 @@ test "once they've run in, nobody who is counted is out of sight" {
   }
 }
 
-// Returns each different scene in the shows that the page picks for itself.
+// Returns each different scene in the shows that the page picks for itself, and in the dearest
+// order.
 fn repertoire() -> Set<Scene> {
-  var scenes = Set<Scene>()
+  var scenes = Set.of(scenes_of(bill_of([("bicycle", 239)])))
   for seed in 0..10_000 {
     // No pose depends on how many lines are priced.
     for scene in scenes_of(Bill(seed)) { scenes.add(Scene { ..scene, priced: 0 }) }
@@ -91,7 +105,6 @@ test "wherever a show pauses between tumbles, no coin covers another" (seed: Int
 // Returns every climb and every leap that a price can call for, with as many others in the way as
 // there can be short of a pound.
 fn crowded_scenes() -> List<Scene> {
-  most_shillings = Ware.all.map(ware => ware.high / 12).max() else panic("the shop is empty")
   var scenes = List<Scene>()
   for tower in 0..12 {
     for waiting_pence in 1..12 {
@@ -99,7 +112,7 @@ fn crowded_scenes() -> List<Scene> {
       scenes.push(Scene { move: :climb, priced: 0, before, after: before.with_pence_up() })
     }
 
-    for waiting_shillings in 1..=most_shillings {
+    for waiting_shillings in 1..20 {
       for pyramid in 0..20 - waiting_shillings {
         waiting_pence = min(11, 239 - tower - 12 * (pyramid + waiting_shillings))
         before = Company { pyramid, tower, waiting_shillings, waiting_pence }
@@ -120,9 +133,29 @@ test "every climb and every leap keeps clear of the crowd, all the way" {
   }
 }
 
+test "at any total, the company keeps clear as it sways and takes its bow" {
+  set_time_limit(2m)
+  for pence in 0..240 {
+    company = Company { pyramid: pence / 12, tower: pence % 12 }
+    for move in [Move.call, :pose, :rule_off] {
+      scene = Scene { move, priced: 0, before: company, after: company }
+      for step in 0..=40 {
+        expect hard_to_count(Frame { scene, progress: F64(step) / 40.0 }) == []
+      }
+    }
+  }
+}
+
 test "nobody jumps in the middle of a scene" {
   set_time_limit(2m)
-  for scene in crowded_scenes() + [1, 40, 9963].flat_map(seed => scenes_of(Bill(seed))) {
+  bills = [
+    Bill(1),
+    Bill(40),
+    Bill(9963),
+    bill_of([("bicycle", 239)]),
+    bill_of([("hat", 119), ("boots", 117)]),
+  ]
+  for scene in crowded_scenes() + bills.flat_map(bill => scenes_of(bill)) {
     for step in 0..500 {
       now = Frame { scene, progress: F64(step) / 500.0 }
       next = Frame { scene, progress: F64(step + 1) / 500.0 }

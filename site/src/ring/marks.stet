@@ -49,6 +49,9 @@ pub fn in_penny_queue(place: Int) -> Pose {
   Pose { x: climbing_x - 41.0 * F64(place), y: front_of_ring - penny_legs }
 }
 
+// There's room for only so many strongmen beside the tower.
+pub const shilling_queue_length = 2
+
 pub fn in_shilling_queue(place: Int) -> Pose {
   Pose { x: tower_x + 50.0 + 62.0 * F64(place), y: front_of_ring - shilling_legs }
 }
