@@ -19,7 +19,7 @@ view Page() {
         <div class="bill">
           <Paper
             bill={performance.bill}
-            number={performance.seed}
+            number={performance.serial}
             can_fold={true}
             frame={performance.frame}
           />

@@ -1,5 +1,6 @@
 import test_tabs { BrowserTab, css, open_tab, wait }
 import ./rules/bill { Bill }
+import ./rules/order { Order }
 import ./rules/show { Move, Scene, scenes_of }
 import ./rules/timeline
 
@@ -10,9 +11,25 @@ pub fn open_show(seed: Int = 1) -> BrowserTab {
   tab
 }
 
+// Opens an order that's in its form for the address, and returns its scenes too.
+pub fn open_order(order: Str) -> (BrowserTab, List<Scene>) {
+  tab = open_tab("/?order={order.percent_encode()}")
+  tab.set_frame_rate(10)
+  (tab, scenes_of(Bill.for_order(Order.decode(order) else panic("that order is refused"))))
+}
+
 // Scrolls to the first scene with this move and this many lines priced, and lets the ring catch up.
 pub fn scroll_to(tab: BrowserTab, move: Move, priced: Int, progress: F64 = 0.5, seed: Int = 1) {
-  scenes = scenes_of(Bill(seed))
+  scroll_through(tab, scenes_of(Bill(seed)), move, priced, progress: progress)
+}
+
+pub fn scroll_through(
+  tab: BrowserTab,
+  scenes: [Scene],
+  move: Move,
+  priced: Int,
+  progress: F64 = 0.5,
+) {
   at = scenes.find_where(scene => scene.move == move and scene.priced == priced)
     else panic("no such scene")
   scroll(tab, distance_to(tab, scenes, at, progress))
@@ -45,6 +62,15 @@ pub fn writing_in(tab: BrowserTab, row: Str) -> List<Text> {
     .filled_by(4, column => css(".bill {row} > :nth-child({column + 1}) .handwriting"))
     .filter(cell => tab.count(cell) > 0)
     .map(cell => tab.name_of(cell))
+}
+
+// Reads the whole bill, which this scrolls to the end to finish.
+pub fn finished_bill(tab: BrowserTab) -> List<Text> {
+  scroll(tab, 999_999.0)
+  List.filled_by(
+    tab.count(css(".bill .entry")),
+    row => writing_in(tab, ".entry:nth-child({row + 1})").join(" | "),
+  )
 }
 
 pub fn scoreboard(tab: BrowserTab) -> Text {

@@ -5,7 +5,8 @@ import ./rules/cast { Frame }
 import ./rules/ink { Ink, entries_at }
 import ./rules/money { pence_per_shilling }
 
-pub view Paper(bill: Bill, number: Int, frame: Frame, can_fold: Bool = false) {
+// A visitor's own bill has no number.
+pub view Paper(bill: Bill, number: Int?, frame: Frame, can_fold: Bool = false) {
   entries = entries_at(bill, frame)
   company = frame.company()
 
@@ -14,7 +15,10 @@ pub view Paper(bill: Bill, number: Int, frame: Frame, can_fold: Bool = false) {
       <p class="shop">"J. Tupper"</p>
       <p class="trade">"Family Grocer & Tea Dealer"</p>
       <p class="customer">
-        "Sold to" <Handwriting text="Mrs Pym"/> <span class="serial">"No. {number}"</span>
+        "Sold to" <Handwriting text="Mrs Pym"/>
+        <span class="serial">
+          {if number is some(serial) { "No. {serial}" } else { "To order" }}
+        </span>
       </p>
     </header>
     <div class="ruled heads" aria-hidden="true">

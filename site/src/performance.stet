@@ -1,6 +1,7 @@
-// The page's state, which is the seed in its address and how far the show has got.
+// The page's state, which is the seed or the order in its address, and how far the show has got.
 import router
 import ./rules/bill { Bill }
+import ./rules/order { Order }
 import ./rules/show { scenes_of }
 import ./rules/timeline
 import ./scrolling
@@ -15,7 +16,12 @@ live target = timeline.playhead_at(@scenes, @scrolled)
 
 live given_seed = router.query("seed")?.to_int()
 pub live seed = @given_seed else @spare_seed
-pub live bill = Bill(@seed)
+
+pub live order = if router.query("order") is some(text) { Order.decode(text) } else { none }
+pub live is_order_unreadable = router.query("order") is not none and @order is none
+
+pub live bill = if @order is some(order) { Bill.for_order(order) } else { Bill(@seed) }
+pub live serial = if @order is none { some(@seed) } else { none }
 pub live scenes = scenes_of(@bill)
 pub live frame = timeline.frame_at(@scenes, @playhead)
 pub live final_frame = timeline.frame_at(@scenes, F64(@scenes.size))
@@ -37,16 +43,21 @@ pub fn rewind() {
   Window.scroll_to("show")
 }
 
-// With the seed in the address, a reload or a link shows the same bill.
+// With the seed in the address, a reload or a link shows the same bill. An unreadable order is left
+// there, so that its notice stays up.
 task show_seed_in_address {
-  run while @given_seed is none
+  run while @given_seed is none and @order is none
 
-  router.replace("?seed={@spare_seed}")
+  if router.query("order") is some(text) {
+    router.replace("?order={text}&seed={@spare_seed}")
+  } else {
+    router.replace("?seed={@spare_seed}")
+  }
 }
 
 task follow_scrolling {
   // Another bill changes the poster's height, which may happen without any scrolling.
-  restart on @seed
+  restart on @bill
 
   await next_draw()
   var latest = scrolling.place(), chosen = latest

@@ -1,5 +1,8 @@
 import test_tabs { BoundingBox, BrowserTab, css, open_tab, role, wait }
-import ./helpers { distance_to, head_count, open_show, scoreboard, scroll, scroll_to, writing_in }
+import ./helpers {
+  distance_to, finished_bill, head_count, open_order, open_show, scoreboard, scroll, scroll_through,
+  scroll_to, writing_in,
+}
 import ./rules/show { Move, Scene }
 
 with test_tabs
@@ -249,4 +252,127 @@ test "pressing things at random breaks nothing" {
   tab = open_show(seed: -9_223_372_036_854_775_807)
   tab.run_random_steps(20)
   expect tab.count(css(".stage")) == 1
+}
+
+const goose = "goose.12.6_plum pudding.3.9_1 lb tea.2.8"
+
+fn cry(tab: BrowserTab) -> Text { tab.texts(css(".grocer text")).join(" ") }
+
+test "a visitor's goose, pudding and tea are performed, ruled off and made up" {
+  set_time_limit(2m)
+  (tab, show) = open_order(goose)
+  scroll_through(tab, show, :mount, 1)
+  expect cry(tab) == "For the goose, twelve and sixpence!" and head_count(tab) == (0, 12, 6)
+  expect tab.attribute(css(".stage .goods"), "data-shape") == "parcel"
+  expect writing_in(tab, ".entry:nth-child(1)") == ["goose", "12", "6"]
+  expect 100.0 < tab.bounding_box(role(:heading, "Mysterious goose")).y < 400.0
+  scroll_through(tab, show, :climb, 2)
+  expect scoreboard(tab) == "0 15 15"
+  scroll_through(tab, show, :pose, 2)
+  expect scoreboard(tab) == "0 16 3"
+
+  scroll_through(tab, show, :climb, 3)
+  expect tab.attribute(css(".stage .goods"), "data-shape") == "caddy"
+  expect tab.has_text(css(".headline", showing: "two and eightpence"), "Plunges nightly")
+  expect tab.count(css(".bill hr")) == 0
+  scroll_through(tab, show, :rule_off, 3)
+  expect 100.0 < tab.bounding_box(role(:heading, "eighteen and elevenpence")).y < 400.0
+  expect cry(tab) == "Your order makes eighteen and elevenpence!"
+  expect tab.is_visible(css(".bill .entry:nth-child(3) hr"))
+
+  expect finished_bill(tab)[..3] == ["goose | 12 | 6", "plum pudding | 3 | 9", "1 lb tea | 2 | 8"]
+  expect sum_of_bill(tab) == 240 and head_count(tab) == (1, 0, 0)
+  expect tab.count(css(".bill hr")) == 1 and tab.texts(css(".bill .serial")) == ["To order"]
+}
+
+test "a bicycle at 19s 11d brings thirty coins at once, and needs only the matches" {
+  (tab, show) = open_order("bicycle.19.11")
+  scroll_through(tab, show, :mount, 1, progress: 0.01)
+  expect head_count(tab) == (0, 19, 11)
+  expect finished_bill(tab) == ["bicycle | 19 | 11", "1 box matches | - | 1"]
+  expect writing_in(tab, ".total") == ["total", "1", "-", "-"]
+  expect tab.count(css("hr")) == 0 and not tab.has_text(css(".playbill"), "Your order comes to")
+}
+
+test "a hat and boots are made up with sweets" {
+  set_time_limit(2m)
+  (tab, show) = open_order("mum's hat.9.11_boots & laces.9.9")
+  for (move, priced, board) in [
+    (Move.pose, 1, "0 9 11"),
+    (:mount, 2, "0 18 20"),
+    (:rule_off, 2, "0 19 8"),
+    (:tremble, 3, "0 19 11"),
+  ] {
+    scroll_through(tab, show, move, priced)
+    expect scoreboard(tab) == board
+  }
+
+  expect tab.has_text(css(".playbill"), "Your order comes to")
+  expect finished_bill(tab) == [
+    "mum's hat | 9 | 11",
+    "boots & laces | 9 | 9",
+    "1 bag sweets | - | 3",
+    "1 box matches | - | 1",
+  ]
+}
+
+test "a visitor's own matches get no ladder or spotlight" {
+  set_time_limit(2m)
+  (tab, show) = open_order("matches.0.1_{"w".repeat(18)}.2.6")
+  scroll_through(tab, show, :climb, 1)
+  expect head_count(tab) == (0, 0, 1) and tab.count(css(".ladder, .spotlight")) == 0
+  scroll_through(tab, show, :call, 1)
+  expect cry(tab) == "For the {"w".repeat(18)}, half a crown!"
+  scroll_through(tab, show, :ladder, show[show.size - 1].priced)
+  expect tab.count(css(".ladder, .spotlight")) == 2
+  expect finished_bill(tab).last() == "1 box matches | - | 1"
+}
+
+test "scrolling back undoes every scene of a visitor's bill" {
+  set_time_limit(5m)
+  (tab, show) = open_order(goose)
+  tab.set_reduced_motion(true)
+  stops = List.filled_by(show.size, at => at).filter(at => show[at].move != :enter)
+  expect scenes_not_undone(tab, show, stops, css("#pinned *"), 300ms) == []
+}
+
+test "gliding back undoes a crowd's flexing and the ruling off" {
+  set_time_limit(2m)
+  (tab, show) = open_order(goose)
+  stops = List.filled_by(show.size, at => at).filter(at => show[at].move is :mount | :rule_off)
+  expect scenes_not_undone(tab, show, stops, css("#pinned *"), 3s) == []
+}
+
+test "an order's address shows the same bill after a reload, and in another browser" {
+  set_time_limit(2m)
+  (tab, _) = open_order(goose)
+  (address, lines) = (tab.address(), finished_bill(tab))
+  expect address == "/?order=goose.12.6_plum%20pudding.3.9_1%20lb%20tea.2.8"
+  tab.reload()
+  expect finished_bill(tab) == lines
+  other = open_tab("{address}&seed=7", browser: "a friend's")
+  other.set_frame_rate(10)
+  expect finished_bill(other) == lines and other.count(role(:alert)) == 0
+}
+
+test "an unreadable or forbidden order gets an ordinary bill, and a notice at the title" {
+  set_time_limit(2m)
+  bad = each("hat.15.0_boots.5.0", "a%3Cb.1.0", "a<b.1.0", "caf%E9.1.0", "%zz", "")
+  tab = open_tab("/?order={bad}")
+  prices = tab.texts(css(".price"))
+  for _ in 0..2 {
+    expect tab.has_text(css(".masthead [role=alert]"), "couldn't be read")
+    expect tab.texts(css(".price")) == prices and tab.is_visible(role(:heading, "Tremendous tea"))
+    expect tab.texts(css(".bill .serial"))[0].starts_with("No. ")
+    tab.reload()
+  }
+
+  tab.click("Another bill")
+  expect tab.count(role(:alert)) == 0
+}
+
+test "a seed's address has no notice" {
+  tab = open_show()
+  expect tab.count(role(:alert)) == 0
+  expect tab.texts(css(".price"))[..2] == ["two and tenpence", "one and eightpence"]
 }

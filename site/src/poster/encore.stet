@@ -6,12 +6,17 @@ import ../performance
 pub view Encore() {
   <footer class="encore sunburst">
     <div class="receipt">
-      <Paper bill={performance.bill} number={performance.seed} frame={performance.final_frame}/>
+      <Paper bill={performance.bill} number={performance.serial} frame={performance.final_frame}/>
     </div>
     <p class="billing">"{performance.bill.lines.size} purchases, one elephant"</p>
     <h2><WoodType text="Encore!" arch={14.0}/></h2>
     <p class="notice">
-      "That was bill No. {performance.seed}. Mrs Pym brings a different list to every performance, "
+      if performance.serial is some(number) {
+        "That was bill No. {number}. Mrs Pym brings a different list to every performance, "
+      } else {
+        "That was your own bill, and its address will show it to a friend. Mrs Pym attends every "
+        "performance, "
+      }
       "and has never once remembered the matches in time."
     </p>
     <div class="row">

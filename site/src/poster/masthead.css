@@ -34,6 +34,15 @@ h1 span { display: block; }
   text-wrap: balance;
 }
 
+.apology {
+  padding: 0.4em 1em;
+  border: 2px solid var(--ink);
+  color: var(--ink);
+  background: var(--cream);
+  font-weight: 700;
+  text-wrap: balance;
+}
+
 .high-wire {
   width: min(100%, 98svh, 142svh - 236px);
   margin-top: -2.5%;

@@ -6,6 +6,11 @@ import ../ring/pose { Pose }
 
 pub view Masthead() {
   <header class="masthead sunburst">
+    if performance.is_order_unreadable {
+      <p class="apology" role="alert">
+        "The order in this address couldn't be read, so Mr Tupper will perform an ordinary bill."
+      </p>
+    }
     <p class="billing">"J. Tupper, Family Grocer, presents for one night only"</p>
     <h1 aria-label="The Astounding Final Penny">
       <span class="first-line"><WoodType text="The Astounding" arch={34.0}/></span>
