@@ -1,5 +1,6 @@
 import site
 import ./autoplay { PlayButton }
+import ./order_form { OrderDialog }
 import ./paper { Paper }
 import ./performance
 import ./poster/encore { Encore }
@@ -28,5 +29,6 @@ view Page() {
       <div class="playbill"><Playbill bill={performance.bill} scenes={performance.scenes}/></div>
     </div>
     <Encore/>
+    <OrderDialog/>
   </main>
 }

@@ -35,6 +35,11 @@ pub fn take_another_bill() {
   rewind()
 }
 
+pub fn take_order(new_order: Order) {
+  router.step("?order={new_order.encode()}")
+  rewind()
+}
+
 // Cuts to the empty ring. The focus goes too, so that the keys scroll on from there.
 pub fn rewind() {
   @scrolled = 0.0

@@ -88,13 +88,15 @@ class Tab {
   }
 
   // With reduced motion the ring cuts to where it's scrolled, and holds still to be photographed.
-  async open(seed, device, motion = "reduce") {
+  // A bill is a seed, or else `{ order }` in its form for the address.
+  async open(bill, device, motion = "reduce") {
+    const query = bill.order ? `order=${encodeURIComponent(bill.order)}` : `seed=${bill}`
     const { targetId } = await this.sendToBrowser("Target.createTarget", { url: "about:blank" })
     const attached = await this.sendToBrowser("Target.attachToTarget", { targetId, flatten: true })
     this.session = attached.sessionId
     await this.resize(device)
     await this.setMotion(motion)
-    await this.send("Page.navigate", { url: `${this.origin}/?seed=${seed}` })
+    await this.send("Page.navigate", { url: `${this.origin}/?${query}` })
     await this.run(async () => {
       while (!document.querySelector(".stage")) await new Promise(requestAnimationFrame)
     })

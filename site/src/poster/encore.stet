@@ -1,5 +1,6 @@
 import ../autoplay
 import ../lettering/wood_type { WoodType }
+import ../order_form { OrderButton }
 import ../paper { Paper }
 import ../performance
 
@@ -38,6 +39,7 @@ pub view Encore() {
       >
         "The same again"
       </button>
+      <OrderButton/>
     </div>
     <p class="billing">"No pennies were dropped in the making of this sum"</p>
   </footer>

@@ -34,6 +34,8 @@ h1 span { display: block; }
   text-wrap: balance;
 }
 
+.row { justify-content: center; gap: 0.6rem 1rem; }
+
 .apology {
   padding: 0.4em 1em;
   border: 2px solid var(--ink);
@@ -77,4 +79,14 @@ h1 span { display: block; }
   .masthead { gap: 3svh; overflow: clip; }
   .first-line { width: 96%; }
   .high-wire { width: 112%; margin-block: 1svh; }
+}
+
+/* These keep clear of the Play button, in whichever corner autoplay.css has it. */
+@media (max-width: 900px) {
+  .row { margin-right: 6.3rem; }
+}
+
+@media (orientation: portrait), (max-width: 600px) and (min-height: 480px) {
+  .row { margin-right: 0; }
+  .apology { margin-left: 46px; padding-inline: 0.5em; }
 }

@@ -1,5 +1,6 @@
 import icons { Icon }
 import ../lettering/wood_type { WoodType }
+import ../order_form { OrderButton }
 import ../performance
 import ../ring/acrobats { Penny, Shilling }
 import ../ring/pose { Pose }
@@ -19,9 +20,12 @@ pub view Masthead() {
     <HighWire/>
     <p class="billing promise">"Addition, performed without a net"</p>
     <p class="rates">"Twelve pence (d) make a shilling (s). Twenty shillings make a pound (£)."</p>
-    <button class="ticket" on.click={performance.rewind()}>
-      <Icon name={icons.arrow_down}/>"Scroll to begin"
-    </button>
+    <div class="row">
+      <button class="ticket" on.click={performance.rewind()}>
+        <Icon name={icons.arrow_down}/>"Scroll to begin"
+      </button>
+      <OrderButton/>
+    </div>
   </header>
 }
 

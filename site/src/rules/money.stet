@@ -24,6 +24,19 @@ pub fn in_words(price: Price) -> Text {
   }
 }
 
+// Returns an amount as it's written in a sentence, such as £1 2s 6d.
+pub fn in_figures(amount: Int) -> Text {
+  pounds = amount / pence_per_pound
+  shillings = amount % pence_per_pound / pence_per_shilling
+  pence = amount % pence_per_shilling
+
+  var parts = List<Text>()
+  if pounds > 0 { parts.push("£{pounds}") }
+  if shillings > 0 { parts.push("{shillings}s") }
+  if pence > 0 or amount == 0 { parts.push("{pence}d") }
+  parts.join(" ")
+}
+
 fn pence_in_words(pence: Int) -> Text {
   match pence {
     1 => "a penny"

@@ -8,6 +8,9 @@ expect in_words(28) == "two and fourpence"
 expect in_words(30) == "half a crown"
 expect in_words(239) == "nineteen and elevenpence"
 
+expect [0, 1, 12, 227, 240, 241, 2390].map(amount => in_figures(amount))
+  == ["0d", "1d", "1s", "18s 11d", "£1", "£1 1d", "£9 19s 2d"]
+
 // Returns what a customer would take these words to mean, in pence.
 fn as_heard(words: Str) -> Int {
   match words.split(' ').list() {

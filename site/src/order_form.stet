@@ -1,0 +1,199 @@
+// The form on which a visitor writes their own bill.
+import icons { Icon }
+import widgets/dialog
+import ./autoplay
+import ./lettering/wood_type { WoodType }
+import ./performance
+import ./rules/money { in_figures }
+import ./rules/order {
+  Order, OrderFault, Row, RowFault, longest_name, most_lines, most_pence, order_fault, total_so_far,
+}
+import ./scrolling { Place }
+
+type Field = name | shillings | pence
+
+// While the form is open, this is where the poster was. It can still be scrolled behind the form,
+// since taking its scroll bar away would change its width, and so its place.
+var opened_at: Place? = none
+
+fn cancel() {
+  place = @opened_at.take() else return
+  if place.is_at_top { Window.scroll("html", 0, 0) } else { scrolling.return_to(place) }
+}
+
+pub view OrderButton() {
+  <button
+    class="ticket"
+    on.click={
+      autoplay.stop()
+      @opened_at = scrolling.place()
+    }
+  >
+    if performance.order is none { "Write your own bill" } else { "Change my bill" }
+  </button>
+}
+
+// A stray click outside an AlertDialog doesn't close it, which would lose what was typed.
+pub view OrderDialog() {
+  if @opened_at is not none {
+    <dialog.AlertDialog class="order-form" aria-label="Your order" on.close={cancel()}>
+      <OrderForm/>
+    </dialog.AlertDialog>
+  }
+}
+
+view OrderForm() {
+  var rows = performance.order?.rows() else List.filled(3, Row {})
+
+  // Nobody is told off for a line that they're still writing.
+  var has_tried = false
+
+  fn start() {
+    if Order.read(@rows) is some(order) {
+      @opened_at = none
+      return performance.take_order(order)
+    }
+
+    @has_tried = true
+    for at, row in @rows {
+      fault = row.faults().first() else continue
+      Window.focus(id_of(field_with(fault), at))
+      return Window.scroll_into_view("line-{at}")
+    }
+
+    if order_fault(@rows) == :no_lines { Window.focus(id_of(:name, 0)) }
+  }
+
+  fn add_line() {
+    @rows.push(Row {})
+    Window.focus(id_of(:name, @rows.size - 1))
+    Window.scroll_into_view("line-{@rows.size - 1}")
+  }
+
+  fn remove_line(at: Int) {
+    _ = @rows.remove(at)
+    Window.focus("add-line")
+  }
+
+  <form on.submit={start()}>
+    <div class="sheet-of-lines">
+      <h2><WoodType text="Your order"/></h2>
+      <p class="terms">
+        "Up to ten lines, and 19s 11d in all. Mrs Pym will make up the difference."
+      </p>
+      <ol>
+        for at, _ in @rows key at {
+          <OrderLine
+            row={edit @rows[at]}
+            at={at}
+            shows_faults={@has_tried}
+            can_remove={@rows.size > 1}
+            on.remove={remove_line(at)}
+          />
+        }
+      </ol>
+      if @rows.size < most_lines {
+        <button id="add-line" type="button" class="ghost" on.click={add_line()}>
+          <Icon name={icons.plus}/>"Add a line"
+        </button>
+      }
+    </div>
+    <p class="tally" role="status">{tally(@rows)}</p>
+    if @has_tried and order_fault(@rows) is some(fault) {
+      <p class="fault" role="alert">{explain_order(fault)}</p>
+    }
+    <div class="buttons">
+      <button class="ticket">"Start the show"</button>
+      <button type="button" class="ticket" on.click={cancel()}>"Cancel"</button>
+    </div>
+  </form>
+}
+
+view OrderLine(edit row: Row, at: Int, shows_faults: Bool, can_remove: Bool, on.remove) {
+  live faults = if shows_faults { @row.faults() } else { [] }
+
+  <li id="line-{at}">
+    <span class="line-number" aria-hidden="true">"{at + 1}"</span>
+    <Blank text={edit @row.name} field={:name} at={at} faults={@faults}/>
+    <label>
+      <Blank text={edit @row.shillings} field={:shillings} at={at} faults={@faults}/>"s"
+    </label>
+    <label>
+      <Blank text={edit @row.pence} field={:pence} at={at} faults={@faults}/>"d"
+    </label>
+    <button
+      type="button"
+      class="ghost remove"
+      aria-label="Remove line {at + 1}"
+      disabled={not can_remove}
+      on.click={on.remove()}
+    >
+      <Icon name={icons.x}/>
+    </button>
+    <div id="faults-{at}" class="faults">
+      for fault in @faults { <p class="fault">"Line {at + 1}: {explain_row(fault)}"</p> }
+    </div>
+  </li>
+}
+
+// Every box takes any text, so that a mistake is explained and never quietly dropped.
+view Blank(edit text: Text, field: Field, at: Int, faults: [RowFault]) {
+  is_wrong = faults.any(fault => field_with(fault) == field)
+
+  <input
+    id={id_of(field, at)}
+    aria-label="Line {at + 1} {field.name}"
+    aria-invalid={is_wrong}
+    aria-describedby={if is_wrong { "faults-{at}" }}
+    placeholder={if field == :name { "Goods" }}
+    inputmode={if field == :name { "text" } else { "numeric" }}
+    autocomplete="off"
+    autofocus={field == :name and at == 0}
+    value={edit @text}
+  />
+}
+
+fn id_of(field: Field, at: Int) -> HtmlName { "box-{field.name}-{at}" }
+
+table field_with(fault: RowFault) -> Field {
+  :no_name or :odd_character or :long_name => :name
+  :bad_shillings or :no_price              => :shillings
+  :bad_pence                               => :pence
+}
+
+table explain_row(fault: RowFault) -> Text {
+  :no_name       => "the goods need a name."
+  :odd_character => "a name may have only the letters a to z, digits, spaces, hyphens, ampersands and apostrophes."
+  :long_name     => "a name may have {longest_name} characters at most."
+  :bad_shillings => "shillings must be a whole number from 0 to 19."
+  :bad_pence     => "pence must be a whole number from 0 to 11."
+  :no_price      => "the price must be at least 1d."
+}
+
+fn explain_order(fault: OrderFault) -> Text {
+  match fault {
+    :no_lines => "The order is blank. Write at least one line."
+    :too_many_lines => "An order may have {most_lines} lines at most."
+    :over(pence) => "The total may be 19s 11d at most. Take off {in_figures(pence)}."
+  }
+}
+
+fn tally(rows: [Row]) -> Text {
+  total = total_so_far(rows)
+  balance = if total > most_pence {
+    "which is {in_figures(total - most_pence)} over"
+  } else if total == most_pence {
+    "with nothing left"
+  } else {
+    "with {in_figures(most_pence - total)} left"
+  }
+
+  unread = rows.count(row => row.price() is none)
+  caveat = if unread > 0 {
+    " That leaves out {unread.with_noun("price", "prices")} that can't be read."
+  } else {
+    ""
+  }
+
+  "Total {in_figures(total)}, {balance}.{caveat}"
+}

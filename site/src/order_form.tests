@@ -1,0 +1,227 @@
+import test_tabs { BrowserTab, css, open_blank_tab, open_tab, role, wait }
+import ./helpers { finished_bill, head_count, open_order, open_show, scroll }
+
+with test_tabs
+
+const at_title = css(".masthead button:last-child")
+const at_encore = css(".encore button:last-child")
+const goose = "goose.12.6_plum pudding.3.9_1 lb tea.2.8"
+
+fn write(tab: BrowserTab, lines: [(Text, Text, Text)]) {
+  for at, line in lines {
+    if tab.count(css("dialog li")) == at { tab.click("Add a line") }
+    tab.type("Line {at + 1} name", line.0)
+    tab.type("Line {at + 1} shillings", line.1)
+    tab.type("Line {at + 1} pence", line.2)
+  }
+}
+
+fn typed(tab: BrowserTab) -> List<(Text, Text, Text)> {
+  List.filled_by(
+    tab.count(css("dialog li")),
+    at => (
+      tab.value("Line {at + 1} name"),
+      tab.value("Line {at + 1} shillings"),
+      tab.value("Line {at + 1} pence"),
+    ),
+  )
+}
+
+fn shown_total(tab: BrowserTab) -> Text { tab.texts(css(".tally")).join("") }
+
+fn expect_empty_ring(tab: BrowserTab) {
+  wait(1s)
+  expect tab.count(css("dialog")) == 0 and head_count(tab) == (0, 0, 0)
+  expect tab.bounding_box(css("#show")).y.abs() < 1.0 and tab.is_focused(css("#show"))
+}
+
+test "the form keeps a total, and a good order starts at the empty ring" {
+  set_time_limit(2m)
+  (pixels, button) = each((0.0, at_title), (99_999.0, at_encore))
+  tab = open_show()
+  scroll(tab, pixels)
+  expect tab.texts(button) == ["Write your own bill"]
+  tab.click(button)
+  expect shown_total(tab) == "Total 0d, with 19s 11d left."
+  write(tab, [("Goose", "12", "6"), ("plum pudding", "3", "9"), ("1 lb tea", "2", "8")])
+  expect shown_total(tab) == "Total 18s 11d, with 1s left."
+  tab.click("Start the show")
+  expect_empty_ring(tab)
+  expect tab.address() == "/?order=goose.12.6_plum%20pudding.3.9_1%20lb%20tea.2.8"
+}
+
+test "awkward names get through the form and the address" {
+  tab = open_show()
+  tab.click(at_title)
+  write(tab, [("  Mum’s   hat ", "9", "11"), ("", "", ""), ("boots & laces", "9", "9")])
+  tab.click("Start the show")
+  tab.reload()
+  expect finished_bill(tab) == [
+    "mum's hat | 9 | 11",
+    "boots & laces | 9 | 9",
+    "1 bag sweets | - | 3",
+    "1 box matches | - | 1",
+  ]
+}
+
+test "a bad line is explained where it is, and is left as it was typed" {
+  set_time_limit(2m)
+  tab = open_show()
+  tab.click(at_title)
+  bad_pence = "pence must be a whole number from 0 to 11."
+  mistakes: List<((Text, Text, Text), Text, Text)> = [
+    (("hat", "", "12"), "pence", bad_pence),
+    (("hat", "", "4.5"), "pence", bad_pence),
+    (("hat", "", "-1"), "pence", bad_pence),
+    (("hat", "", "4½"), "pence", bad_pence),
+    (("hat", "20", ""), "shillings", "shillings must be a whole number from 0 to 19."),
+    (("hat", "", ""), "shillings", "the price must be at least 1d."),
+    (("", "1", ""), "name", "the goods need a name."),
+    (
+      ("café", "1", ""),
+      "name",
+      "a name may have only the letters a to z, digits, spaces, hyphens, ampersands and apostrophes.",
+    ),
+    (("w".repeat(19), "1", ""), "name", "a name may have 18 characters at most."),
+  ]
+  for (line, box, explanation) in mistakes {
+    write(tab, [("tea", "1", ""), line])
+    tab.click("Start the show")
+    expect tab.texts(css(".fault")) == ["Line 2: {explanation}"]
+    expect tab.is_focused("Line 2 {box}")
+      and tab.attribute("Line 2 {box}", "aria-invalid") == "true"
+    expect typed(tab)[1] == line and tab.address() == "/?seed=1"
+  }
+}
+
+test "a blank order doesn't start, nor one that's a penny over until it's mended" {
+  tab = open_show()
+  tab.click(at_title)
+  expect tab.count(css(".fault")) == 0
+  tab.click("Start the show")
+  expect tab.texts(css(".fault")) == ["The order is blank. Write at least one line."]
+
+  write(tab, [("hat", "15", ""), ("boots", "5", "")])
+  tab.click("Start the show")
+  expect shown_total(tab) == "Total £1, which is 1d over." and tab.address() == "/?seed=1"
+  expect tab.texts(css(".fault")) == ["The total may be 19s 11d at most. Take off 1d."]
+
+  write(tab, [("hat", "15", ""), ("boots", "4", "12")])
+  expect shown_total(tab)
+    == "Total 15s, with 4s 11d left. That leaves out 1 price that can't be read."
+  tab.type("Line 2 pence", "11")
+  expect shown_total(tab) == "Total 19s 11d, with nothing left." and tab.count(css(".fault")) == 0
+  tab.click("Start the show")
+  expect tab.address() == "/?order=hat.15.0_boots.4.11"
+}
+
+test "there's no eleventh line, and any line but the only one can be removed" {
+  set_time_limit(2m)
+  tab = open_show()
+  tab.click(at_title)
+  lines = List.filled_by(10, at => ("ware {at}", Text(""), "{at + 1}"))
+  write(tab, lines)
+  expect not tab.is_visible("Add a line")
+  tab.click("Remove line 4")
+  expect typed(tab) == lines[..3] + lines[4..] and tab.is_focused("Add a line")
+  expect shown_total(tab) == "Total 4s 3d, with 15s 8d left."
+  for _ in 0..8 { tab.click("Remove line 1") }
+  expect typed(tab) == lines[9..] and tab.is_disabled("Remove line 1")
+}
+
+test "an order can be written with the keyboard alone" {
+  tab = open_show()
+  tab.press_in(at_title, "enter")
+  expect tab.is_focused("Line 1 name")
+  for key in ["h", "a", "m", "tab", "2", "tab", "6"] { tab.press(key) }
+  tab.press_in("Add a line", "enter")
+  expect tab.is_focused("Line 4 name")
+  for key in ["x", "tab", "1", "enter"] { tab.press(key) }
+  expect_empty_ring(tab)
+  expect tab.address() == "/?order=ham.2.6_x.1.0"
+}
+
+test "an order can be written on a phone" {
+  tab = open_blank_tab()
+  tab.add_touch_screen()
+  tab.resize(390, 800)
+  tab.visit("/?seed=1")
+  tab.tap(at_title)
+  tab.tap("Add a line")
+  write(tab, [("hat", "1", ""), ("bicycle", "19", "11")])
+  tab.tap("Remove line 1")
+  tab.tap("Start the show")
+  expect_empty_ring(tab)
+  expect tab.address() == "/?order=bicycle.19.11"
+}
+
+test "the form stops Play" {
+  tab = open_show()
+  tab.click("Play")
+  wait(1s)
+
+  // A real click would scroll to the button, which would stop Play by itself.
+  tab.fire_event(at_title, "click")
+  top = tab.bounding_box(css("#show")).y
+  wait(3s)
+  tab.click("Cancel")
+  wait(3s)
+  expect tab.is_visible("Play") and tab.bounding_box(css("#show")).y == top
+}
+
+test "cancelling leaves the bill and the place as they were, and forgets what was typed" {
+  set_time_limit(2m)
+  (tab, _) = open_order(goose)
+  (address, lines) = (tab.address(), finished_bill(tab))
+  top = tab.bounding_box(css("#show")).y
+  for by_key in [true, false] {
+    tab.click(at_encore)
+    expect typed(tab) == [("goose", "12", "6"), ("plum pudding", "3", "9"), ("1 lb tea", "2", "8")]
+    tab.type("Line 1 shillings", "13")
+    if by_key { tab.press("escape") } else { tab.click("Cancel") }
+    wait(1s)
+    expect tab.count(css("dialog")) == 0 and tab.is_focused(at_encore)
+    expect tab.bounding_box(css("#show")).y == top
+    expect tab.address() == address and finished_bill(tab) == lines
+  }
+}
+
+test "a bill can be changed, replayed, left for another and gone back to" {
+  set_time_limit(2m)
+  (tab, _) = open_order(goose)
+  expect tab.texts(at_title) + tab.texts(at_encore) == ["Change my bill", "Change my bill"]
+  tab.click(at_encore)
+  tab.type("Line 1 shillings", "13")
+  tab.click("Start the show")
+  expect_empty_ring(tab)
+  changed: List<Text> = [
+    "goose | 13 | 6",
+    "plum pudding | 3 | 9",
+    "1 lb tea | 2 | 8",
+    "1 box matches | - | 1",
+  ]
+  expect finished_bill(tab) == changed
+
+  tab.click("The same again")
+  expect_empty_ring(tab)
+  expect finished_bill(tab) == changed
+
+  // Starting it unchanged replays it too.
+  tab.click(at_encore)
+  tab.click("Start the show")
+  expect_empty_ring(tab)
+
+  tab.click("Another bill")
+  expect tab.address().starts_with("/?seed=") and tab.texts(at_title) == ["Write your own bill"]
+  expect finished_bill(tab)[0].starts_with("1 lb tea")
+  tab.back()
+  expect finished_bill(tab) == changed
+}
+
+test "Play doesn't cover the form's button at the title" {
+  tab = open_show()
+  for (width, height) in [(280, 480), (480, 320), (667, 375), (700, 560), (901, 500)] {
+    tab.resize(width, height)
+    expect not tab.bounding_box(at_title).overlaps(tab.bounding_box("Play"))
+  }
+}
