@@ -50,6 +50,9 @@ ol, li { margin: 0; padding: 0; list-style: none; }
 .ruled > span { display: flex; align-items: end; }
 .ruled > span + span { justify-content: center; border-left: 1px solid var(--rule); }
 
+/* A tall letter leans this far past the end of its word. */
+.entry > span:first-child { padding-right: 0.25em; }
+
 /* The grocer rules off a visitor's order just below the printed line. */
 .entry { position: relative; }
 
@@ -59,7 +62,7 @@ hr {
   left: 0;
   margin: 0;
   border: 0;
-  border-top: 0.14em solid #1d2a5c;
+  border-top: 2px solid #1d2a5c;
 }
 
 .heads {

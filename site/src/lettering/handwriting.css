@@ -1,5 +1,6 @@
 .handwriting {
   display: block;
+  max-width: 100%;
   overflow: visible;
   fill: none;
   stroke: var(--pen, #1d2a5c);

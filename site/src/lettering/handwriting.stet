@@ -3,7 +3,8 @@ import ./pen_strokes { strokes }
 // The grocer's hand is drawn at this many units to the em.
 const em = 21.0
 
-// Draws text in ink, of which the fraction `written` has left the pen.
+// Draws text in ink, of which the fraction `written` has left the pen. Where there's too little
+// room, the letters are narrower but just as tall.
 pub view Handwriting(text: Str, written: F64 = 1.0) {
   live letters = text.chars.list().map(strokes)
   live width = width_of(@letters) + 2.0
@@ -11,7 +12,9 @@ pub view Handwriting(text: Str, written: F64 = 1.0) {
   <svg
     class="handwriting"
     viewBox="0 -23 {@width} 28"
+    preserveAspectRatio="none"
     style.width="{@width / em}em"
+    style.height="{28.0 / em}em"
     role="img"
     aria-label={text}
   >

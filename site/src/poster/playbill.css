@@ -19,6 +19,9 @@
   text-align: center;
 }
 
+/* A visitor's penny lines are soon over, and each headline has to fit its stretch of the poster. */
+.to-order:not(.feat) { font-size: min(1em, var(--length) / 31); }
+
 .headline::before {
   content: "★ ★ ★" / "";
   color: var(--gold);
@@ -60,6 +63,9 @@ h2 span:last-child { color: var(--gold); }
   text-transform: uppercase;
   white-space: nowrap;
 }
+
+/* Only a visitor's price can be too many words for one row. */
+.price.dear { white-space: normal; line-height: 1.2; }
 
 .boast {
   font-size: 1.15em;

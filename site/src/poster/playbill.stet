@@ -9,7 +9,11 @@ import ./headlines { headlines }
 pub view Playbill(bill: Bill, scenes: [Scene]) {
   for at, headline in headlines(bill, scenes) key at {
     <section class="act" style.--length="{headline.length}svh">
-      <div class="headline" class.feat={headline.purchase is none}>
+      <div
+        class="headline"
+        class.feat={headline.purchase is none}
+        class.to-order={bill.own_lines > 0}
+      >
         <p class="billing">{headline.lead_in}</p>
         <h2 aria-label={headline.big_words.join(" ")}>
           for words in headline.big_words { <span><WoodType text={words}/></span> }
@@ -27,5 +31,7 @@ view Purchase(line: Line) {
     <circle class="disc" r="55"/>
     <Goods shape={line.item.shape()}/>
   </svg>
-  <p class="price">{money.in_words(line.price)}</p>
+  <p class="price" class.dear={line.price >= 3 * money.pence_per_shilling}>
+    {money.in_words(line.price)}
+  </p>
 }

@@ -39,5 +39,17 @@ pub fn wrap(text: Str) -> List<Text> {
   rows
 }
 
+// SVG doesn't fit text to a box either. This is about how many ems it takes in Times italic, and
+// errs on the wide side.
+pub fn italic_width(text: Str) -> F64 {
+  text.chars.list().map(letter => letter_width(letter)).sum()
+}
+
+table letter_width(letter: Char) -> F64 {
+  'm' or 'w' or '&' => 0.78
+  'f' or 'i' or 'j' or 'l' or 't' or ' ' or ',' or '\'' => 0.28
+  else              => 0.51
+}
+
 expect wrap("half a crown!") == ["half a crown!"]
 expect wrap("seventeen and elevenpence!") == ["seventeen and", "elevenpence!"]

@@ -2,7 +2,7 @@
 import ../poster/goods { Goods }
 import ../rules/bill { Bill }
 import ../rules/cast { Frame }
-import ./patter { grocers_cry, wrap }
+import ./patter { grocers_cry, italic_width, wrap }
 import ./pose { ease, hump, phase, point, swing }
 
 pub view Grocer(bill: Bill, frame: Frame) {
@@ -110,12 +110,22 @@ view Customer() {
   </g>
 }
 
+const room_in_balloon = 212.0
+
 // The tail is a piece of the outline, which runs from the bottom edge round to the left one.
 view Balloon(cry: (Text, Text), tail: Str) {
   rows = wrap(cry.1)
   top = 6 - 14 * rows.size
 
   <path class="balloon" d="M-116-36Q-116-56-96-56H96Q116-56 116-36V36Q116 56 96 56H-36{tail}Z"/>
-  <text y={top} font-size="23" font-style="italic">{cry.0}</text>
+  <text
+    y={top}
+    font-size="23"
+    font-style="italic"
+    textLength={if 23.0 * italic_width(cry.0) > room_in_balloon { room_in_balloon }}
+    lengthAdjust="spacingAndGlyphs"
+  >
+    {cry.0}
+  </text>
   for at, row in rows key at { <text class="loud" y={top + 31 * (at + 1)}>{row}</text> }
 }
