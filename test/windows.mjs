@@ -1,113 +1,12 @@
 #!/usr/bin/env node
-// Checks that the longest bills can be read beside the ring, in windows of every shape.
-import assert from "node:assert/strict"
-import { laptop, withTab } from "./lib/browser.mjs"
-import { finale, scrollTo } from "./lib/stops.mjs"
+// Checks that the seeds' longest bills can be read beside the ring, in windows of every shape.
+import { withTab } from "./lib/browser.mjs"
+import { checkWindows, everySize } from "./lib/layout.mjs"
 
-// These have the least that README.md allows, both sides of each change of layout, and extremes.
-const widths = [280, 320, 390, 480, 512, 600, 601, 683, 844, 1440, 2560]
-const heights = [320, 479, 480, 510, 520, 521, 650, 1400]
-const everySize = widths
-  .flatMap(width => heights.map(height => [width, height]))
-  .filter(([width, height]) => width >= 480 || height >= 480)
-
-// Both bills have 19 lines. The second also has the longest ware and the longest number.
+// The second has the longest ware and the longest number.
 const bills = [
-  ["19458", [[512, 510], [480, 320], [280, 480]]],
-  ["-9223372036853611392", everySize],
+  ["19458", 19, [[512, 510], [480, 320], [280, 480]]],
+  ["-9223372036853611392", 19, everySize],
 ]
-const theEnd = { ...finale.at(-1), line: 18 }
 
-// Runs in the page once the bill is paid, and returns what a visitor would find hard to read.
-function hardToRead() {
-  const all = (selector, within = document) => [...within.querySelectorAll(selector)]
-    .filter(element => element.checkVisibility())
-  const box = element => element.getBoundingClientRect()
-  const boxes = (selector, within) => all(selector, within).map(box)
-  const isInLine = (a, b) => a.left < b.right && b.left < a.right
-  const overlaps = (a, b) => isInLine(a, b) && a.top < b.bottom && b.top < a.bottom
-
-  const faults = new Set()
-  const expect = (isRight, fault) => isRight || faults.add(fault)
-
-  // The stamp comes down from a height, which takes 180 ms. At 180 its animation would be gone.
-  const landed = 179.99
-  const holdStampAt = time => {
-    for (const stamp of all(".stamp")) stamp.getAnimations()[0].currentTime = time
-  }
-  holdStampAt(landed)
-
-  // The bill by the ring comes first, and then any at the foot of the poster.
-  const papers = all(".paper")
-  const linesShown = paper => all(".entry", paper)
-    .filter(line => box(line).top > box(line.parentElement).top - 1)
-  const lineCount = document.querySelectorAll(".price").length
-  expect(papers.some(paper => linesShown(paper).length === lineCount), "no bill is whole")
-
-  for (const paper of papers) {
-    expect(linesShown(paper).length >= 2, "the last two lines aren't shown")
-    const sizes = all("*", paper).map(element => parseFloat(getComputedStyle(element).fontSize))
-    expect(Math.min(...sizes) >= 10, "some writing is under 10 px")
-
-    const [stamp] = boxes(".stamp", paper)
-    const rows = [...linesShown(paper), ...all(".total", paper)]
-    for (const words of rows.flatMap(row => all(".handwriting", row))) {
-      expect(box(words).right <= box(words.parentElement).right, "a column overflows")
-      expect(!overlaps(box(words), stamp), "the stamp covers some writing")
-    }
-  }
-
-  const [[ring], [bill]] = [boxes(".stage"), boxes(".bill .paper")]
-  const { clientWidth, clientHeight } = document.documentElement
-  const isInView = ({ left, top, right, bottom }) =>
-    left >= 0 && top >= 0 && right <= clientWidth && bottom <= clientHeight
-  expect(isInView(ring), "the ring is cut off")
-  expect(isInView(bill), "the bill is cut off")
-  expect(!overlaps(ring, bill), "the bill covers the ring")
-
-  // A button may sit on the curtain, above the grocer's balloon and to the left of the board.
-  const [[board], [balloon]] = [boxes(".board"), boxes(".grocer .balloon")]
-  for (const button of boxes("#show button")) {
-    const isOnCurtain = button.right <= board.left && button.bottom <= balloon.top
-    expect(isOnCurtain || !overlaps(button, ring), "a button covers the ring")
-    expect(!overlaps(button, bill), "a button covers the bill")
-  }
-
-  // Every headline travels the height of the window, so it has to pass beside them or behind.
-  const isInFront = getComputedStyle(document.querySelector("#pinned")).zIndex > 0
-  const isBeside = headline => !isInLine(headline, ring) && !isInLine(headline, bill)
-  expect(isInFront || boxes(".headline, .headline > *").every(isBeside), "a headline is in the way")
-
-  for (const time of [0, 60, 120, landed]) {
-    holdStampAt(time)
-    expect(document.documentElement.scrollWidth <= clientWidth, `it scrolls sideways at ${time} ms`)
-    const [stamp] = boxes(".bill .stamp")
-    const figures = boxes(".bill [role=group] .handwriting")
-    expect(!figures.some(figure => overlaps(figure, stamp)), "the stamp comes down over a figure")
-  }
-
-  return [...faults]
-}
-
-async function checkWindows(tab) {
-  const found = []
-  for (const [seed, sizes] of bills) {
-    await tab.open(seed, laptop, "no-preference")
-    await tab.addStyles(".stamp { animation-play-state: paused !important }")
-
-    // A phone's scroll bar takes no room, and a laptop's takes some of the width.
-    for (const mobile of [true, false]) {
-      for (const [width, height] of sizes) {
-        await tab.resize({ width, height, mobile, deviceScaleFactor: 1 })
-        await scrollTo(tab, theEnd)
-        const faults = await tab.run(hardToRead)
-        const where = `seed ${seed}, ${width}x${height} on a ${mobile ? "phone" : "laptop"}`
-        if (faults.length > 0) found.push(`${where}: ${faults.join(", ")}`)
-      }
-    }
-  }
-
-  assert(found.length === 0, [...found, `${found.length} windows have faults`].join("\n"))
-}
-
-await withTab(checkWindows, { isForPhotographs: false })
+await withTab(tab => checkWindows(tab, bills), { isForPhotographs: false })

@@ -29,17 +29,25 @@
   margin-right: var(--gutter);
 }
 
-/* The longest bills are about 43em high, and have to clear the Play button. */
+/* A bill of 19 lines is about 43em high and one of 27 is 56em. It has to clear the Play button. */
 .bill {
+  --ems-high: 43;
   width: var(--bill-width);
   margin: 0 var(--gutter) 56px 0;
-  font-size: min(var(--bill-width) / 16, (100svh - 80px) / 43);
+  font-size: min(var(--bill-width) / 16, (100svh - 80px) / var(--ems-high));
 }
+
+.bill.long { --ems-high: 56; }
 
 .playbill {
   width: var(--playbill-width);
   margin: -100svh 0 0 calc(var(--gutter) - 4px);
   font-size: calc(var(--playbill-width) / 16);
+}
+
+/* A long bill is folded in these windows, so its height doesn't limit its writing. */
+@media (orientation: landscape) and (min-width: 601px) and (max-height: 649px) {
+  .bill.long { --room-for-stamp: 19px; font-size: calc(var(--bill-width) / 16); }
 }
 
 @media (orientation: landscape) and (max-height: 520px) {

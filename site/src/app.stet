@@ -1,7 +1,7 @@
 import site
 import ./autoplay { PlayButton }
 import ./order_form { OrderDialog }
-import ./paper { Paper }
+import ./paper { Paper, is_long }
 import ./performance
 import ./poster/encore { Encore }
 import ./poster/masthead { Masthead }
@@ -17,7 +17,7 @@ view Page() {
       <PlayButton/>
       <div id="pinned">
         <div class="ring"><Stage bill={performance.bill} frame={performance.frame}/></div>
-        <div class="bill">
+        <div class="bill" class.long={is_long(performance.bill)}>
           <Paper
             bill={performance.bill}
             number={performance.serial}

@@ -5,12 +5,15 @@ import ./rules/cast { Frame }
 import ./rules/ink { Ink, entries_at }
 import ./rules/money { pence_per_shilling }
 
+// No seed's bill has more than 19 lines, but a visitor's may have 27, and needs a taller window.
+pub fn is_long(bill: Bill) -> Bool { bill.lines.size > 19 }
+
 // A visitor's own bill has no number.
 pub view Paper(bill: Bill, number: Int?, frame: Frame, can_fold: Bool = false) {
   entries = entries_at(bill, frame)
   company = frame.company()
 
-  <section class="paper" class.folding={can_fold} aria-label="The bill">
+  <section class="paper" class.folding={can_fold} class.long={is_long(bill)} aria-label="The bill">
     <header>
       <p class="shop">"J. Tupper"</p>
       <p class="trade">"Family Grocer & Tea Dealer"</p>

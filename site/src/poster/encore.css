@@ -28,3 +28,7 @@ h2 {
 @media (orientation: portrait), (max-width: 600px), (max-height: 520px) {
   .receipt { display: block; }
 }
+
+@media (max-height: 649px) {
+  .receipt.long { display: block; }
+}
