@@ -40,7 +40,7 @@ pub fn Bill.new(seed: Int) -> Bill {
   // It opens with tea, bacon and candles, and repeats no ware.
   spec items = result.lines.map(line => line.item)
   claim items.size > 3 and items[..3] == [Item.stocked(:tea), :stocked(:bacon), :stocked(:candles)]
-  claim every item in items { item is :stocked(_) }
+  claim result.own_lines == 0 and every item in items { item is :stocked(_) }
   claim every ware: Ware { items.count_of(:stocked(ware)) <= 1 }
 
   var rng = random.new(seed)
@@ -51,6 +51,32 @@ pub fn Bill.new(seed: Int) -> Bill {
 }
 
 pub fn Bill.for_order(order: Order) -> Bill {
+  claim terminates
+  claim never panics
+
+  // It opens with the visitor's lines, exactly as they were ordered.
+  spec count = order.purchases.size
+  claim result.own_lines == count and count < result.lines.size <= 27
+  claim every at, purchase in order.purchases {
+    result.lines[at] == Line { item: :ordered(purchase.name), price: purchase.price }
+  }
+
+  // Mrs Pym buys from the shop, and takes nothing twice or that the visitor has, unless it's
+  // sweets.
+  spec additions = result.lines[count..result.lines.size - 1].map(line => line.item)
+  claim every item in additions { item is :stocked(_) and item != :stocked(:matches) }
+  claim every ware: Ware { additions.count_of(:stocked(ware)) <= 1 }
+  claim every ware: Ware {
+    if ware != :sweets and is_named(ware, order.purchases) { not additions.has(:stocked(ware)) }
+  }
+
+  // Any sweets come last, and cost a shilling at most.
+  claim every line in result.lines {
+    if line.item == :stocked(:sweets) { line.price <= 12 }
+  }
+
+  claim every at in 0..additions.size - 1 { additions[at] != :stocked(:sweets) }
+
   var lines =
     order.purchases.map(purchase => Line { item: :ordered(purchase.name), price: purchase.price })
 
@@ -60,6 +86,9 @@ pub fn Bill.for_order(order: Order) -> Bill {
   basket = top_up(shortfall, shelves_without(order.purchases), edit rng)
   lines.append(price_up(basket, shortfall, edit rng))
   lines.push(Line { item: :stocked(:matches), price: 1 })
+  prove lines[order.purchases.size..lines.size - 1].map(line => line.item)
+    == basket.map(ware => Item.stocked(ware))
+  prove every ware in basket { ware == :sweets or not is_named(ware, order.purchases) }
   Bill { lines, own_lines: order.purchases.size }
 }
 
@@ -84,9 +113,9 @@ fn cheapest(wares: [Ware]) -> Int { wares.sum(ware => Int(ware.low)) }
 
 fn dearest(wares: [Ware]) -> Int { wares.sum(ware => Int(ware.high)) }
 
-// A basket may hold this many of a ware. The matches are left for last.
+// A basket may have this many of a ware from the shelves.
 spec fn ration(ware: Ware) -> Int {
-  if ware == :matches { 0 } else { 1 }
+  if ware is :sweets | :matches { 0 } else { 1 }
 }
 
 fn fill_basket(edit rng: Rng) -> List<Ware> {
@@ -106,9 +135,40 @@ fn fill_basket(edit rng: Rng) -> List<Ware> {
   basket
 }
 
+spec fn is_named(ware: Ware, purchases: [Purchase]) -> Bool {
+  any purchase in purchases { ware_named(purchase.name) == ware }
+}
+
+// Counts the wares that can be had for so many pence.
+spec fn within(pence: Int, wares: [Ware]) -> Int { wares.count(ware => ware.low <= pence) }
+
+// Counting no ware at over 23d is what shows that even the ten dearest can be spared.
+spec fn modest_worth(wares: [Ware]) -> Int { wares.sum(ware => min(Int(ware.high), 23)) }
+
+// The less that wares fall short of 22d, the fewer of them it takes to fill a bill.
+spec fn thrift(wares: [Ware]) -> Int { wares.sum(ware => max(0, 22 - Int(ware.high))) }
+
+// This is the least that's left when so many wares have gone from the shelves.
+spec fn is_stocked(shelf: [Ware], gone: Int) -> Bool {
+  within(13, shelf) >= 12 - gone
+    and within(19, shelf) >= 20 - gone
+    and modest_worth(shelf) >= 476 - 23 * gone
+    and thrift(shelf) <= 106
+}
+
 fn shelves_without(purchases: [Purchase]) -> List<Ware> {
+  claim is_stocked(result, purchases.size)
+  claim every ware: Ware {
+    result.count_of(ware) <= if is_named(ware, purchases) { 0 } else { ration(ware) }
+  }
+
   var shelf = copy shelves
-  for purchase in purchases {
+  for done, purchase in purchases {
+    invariant is_stocked(shelf, done)
+    invariant every ware: Ware {
+      shelf.count_of(ware) <= if is_named(ware, purchases[..done]) { 0 } else { ration(ware) }
+    }
+
     if ware_named(purchase.name) is some(ware) and shelf.find(ware) is some(at) {
       _ = shelf.remove(at)
     }
@@ -119,14 +179,47 @@ fn shelves_without(purchases: [Purchase]) -> List<Ware> {
 
 // Mrs Pym takes whatever she can afford, until her basket can be priced up to the shortfall.
 fn top_up(shortfall: Int, take shelf: List<Ware>, edit rng: Rng) -> List<Ware> {
+  proved require 0 <= shortfall < penny_short and is_stocked(shelf, 10)
+  proved require every ware: Ware { shelf.count_of(ware) <= ration(ware) }
+  claim cheapest(result) <= shortfall <= dearest(result) and result.size <= 16
+  claim every ware: Ware {
+    result.count_of(ware) <= if ware == :sweets { 1 } else { (old shelf).count_of(ware) }
+  }
+
+  claim every at in 0..result.size - 1 { result[at] != :sweets }
+
   rng.shuffle(edit shelf)
   var basket = List<Ware>()
   while dearest(basket) < shortfall {
+    invariant every ware: Ware {
+      basket.count_of(ware) + shelf.count_of(ware) == (old shelf).count_of(ware)
+    }
+
+    invariant dearest(basket) + modest_worth(shelf) >= 246
+    invariant basket.size <= 16 and dearest(basket) >= 22 * basket.size - 106 + thrift(shelf)
+
+    // Every price can rise by threepence. So each ware that she takes leaves her able to afford a
+    // dearer one, for as long as more than a shilling is wanting.
+    invariant cheapest(basket) <= shortfall
+      and dearest(basket) >= cheapest(basket) + 3 * basket.size
+    invariant within(13, shelf) >= 2 - basket.size and within(19, shelf) >= 10 - basket.size
+    decreases shelf.size
+
     left = shortfall - cheapest(basket)
-    at = shelf.find_where(ware => ware.low <= left) else return basket + [Ware.sweets]
+    at = shelf.find_where(ware => ware.low <= left) else {
+      prove shelf.size > 0 and left < 26
+      prove left < 13 or within(13, shelf) == 0
+      prove left < 19 or within(19, shelf) == 0
+      prove shortfall - dearest(basket) <= 12
+      prove not basket.has(:sweets)
+      basket.push(:sweets)
+      return basket
+    }
+
     basket.push(shelf.remove(at))
   }
 
+  prove not basket.has(:sweets)
   basket
 }
 

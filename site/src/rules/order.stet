@@ -27,8 +27,43 @@ pub type OrderFault = no_lines | too_many_lines | over(pence: Int)
 
 // Returns the order, unless `Row.faults` or `order_fault` has something to say about it.
 pub fn Order.read(rows: [Row]) -> Order? {
+  claim (result is none)
+    == (rows.any(row => not row.faults().is_empty()) or order_fault(rows) is not none)
+
+  // Every line that isn't blank is bought, in its turn, under its name and at the price typed.
+  claim if result is some(order) {
+    are_as_typed(order.purchases, rows.filter(row => not row.is_blank()))
+  }
+
+  // The total on the form is what the order costs.
+  claim if result is some(order) { cost(order.purchases) == total_so_far(rows) }
+
   if rows.any(row => not row.faults().is_empty()) or order_fault(rows) is not none { return none }
-  Order { purchases: rows.filter_map(row => row.purchase()) }
+
+  var purchases = List<Purchase>()
+  for done, row in rows {
+    invariant cost(purchases) == rows[..done].sum(earlier => earlier.price() else 0)
+    invariant are_as_typed(purchases, rows[..done].filter(earlier => not earlier.is_blank()))
+
+    if row.purchase() is some(purchase) { purchases.push(purchase) }
+  }
+
+  Order { purchases }
+}
+
+spec fn are_as_typed(purchases: [Purchase], rows: [Row]) -> Bool {
+  purchases.size == rows.size and every at, row in rows { is_as_typed(purchases[at], row) }
+}
+
+spec fn is_as_typed(purchase: Purchase, row: Row) -> Bool {
+  (shillings, pence) = (number_in(row.shillings), number_in(row.pence))
+  purchase.name == tidy(row.name)
+    and purchase.price / 12 == shillings
+    and purchase.price % 12 == pence
+}
+
+spec fn number_in(box: Str) -> Int? {
+  if box.is_blank() { 0 } else { box.trim().bytes.parse_digits(10) }
 }
 
 pub fn Order.rows(self) -> List<Row> {
@@ -63,7 +98,7 @@ pub fn order_fault(rows: [Row]) -> OrderFault? {
 }
 
 // This counts every price that can be read, whether or not its line has a name yet.
-pub fn total_so_far(rows: [Row]) -> Int { rows.filter_map(row => row.price()).sum() }
+pub fn total_so_far(rows: [Row]) -> Int { rows.sum(row => row.price() else 0) }
 
 pub fn Row.is_blank(self) -> Bool {
   @name.is_blank() and @shillings.is_blank() and @pence.is_blank()
@@ -89,6 +124,11 @@ pub fn Row.faults(self) -> List<RowFault> {
 }
 
 fn Row.purchase(self) -> Purchase? {
+  claim (result is not none) == (not @is_blank() and @faults().is_empty())
+  claim if result is some(purchase) {
+    is_as_typed(purchase, self) and @price() == Int(purchase.price)
+  }
+
   Purchase { name: try Name.of(tidy(@name)), price: try Price.of(try @price()) }
 }
 

@@ -122,6 +122,13 @@ pub fn scenes_of(bill: Bill) -> List<Scene> {
   claim result[result.size - 1].after == Company { pounds: 1 }
   claim result[result.size - 1].priced == bill.lines.size
 
+  // Only a visitor's order is ruled off, when all of it is up and Mrs Pym has more to add.
+  claim every scene in result {
+    if scene.move is :pose | :rule_off {
+      (scene.move == :rule_off) == (0 < scene.priced and scene.priced == bill.own_lines)
+    }
+  }
+
   // It always builds to the same finale, and trembles only at nineteen and elevenpence.
   claim result.size > finale.size
   claim every at, move in finale { result[result.size - finale.size + at].move == move }
@@ -184,6 +191,10 @@ fn scene_after(scene: Scene, bill: Bill) -> Scene {
   claim most_scenes_left(result, bill) < most_scenes_left(scene, bill)
   claim if finale_moves_made(result, bill) > 0 {
     finale_moves_made(result, bill) == finale_moves_made(scene, bill) + 1
+  }
+
+  claim if result.move is :pose | :rule_off {
+    (result.move == :rule_off) == (0 < result.priced and result.priced == bill.own_lines)
   }
 
   claim if result.move is :tremble | :remember {
