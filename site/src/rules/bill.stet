@@ -26,6 +26,10 @@ pub type Bill { pub readonly lines: List<Line>, pub readonly own_lines: Size = 0
   claim total(@lines[..@lines.size - 1]) == 19 * 12 + 11
   // No price is bent out of its ware's range to make the sum come right.
   claim every line in @lines { is_believable(line) }
+  claim every line in @lines {
+    if line.item == :stocked(:sweets) { line.price <= 12 }
+  }
+
   claim @lines.size <= 240
 
 // A visitor may name any price, but the shop's are in their ranges.
@@ -70,11 +74,7 @@ pub fn Bill.for_order(order: Order) -> Bill {
     if ware != :sweets and is_named(ware, order.purchases) { not additions.has(:stocked(ware)) }
   }
 
-  // Any sweets come last, and cost a shilling at most.
-  claim every line in result.lines {
-    if line.item == :stocked(:sweets) { line.price <= 12 }
-  }
-
+  // Any sweets come last.
   claim every at in 0..additions.size - 1 { additions[at] != :stocked(:sweets) }
 
   var lines =

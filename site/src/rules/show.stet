@@ -35,6 +35,7 @@ pub proof fn finale_waits_for_the_matches(scene: Scene, bill: Bill) {
   require is_honest(scene, bill)
   claim scene.is_finale() == (scene.priced == bill.lines.size)
 
+  // Only the last line brings the total to a pound.
   bill.stays_short(scene.priced)
 }
 
