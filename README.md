@@ -35,6 +35,7 @@ It's written in Stet, whose pages are experimental, and has been tried only in C
   Smaller windows keep working, but may be hard to read.
 - Where the whole bill won't fit, it folds to its last two lines, and appears whole at the foot of
   the poster. A line that's folded away leaves no ink, and those that are shown keep their tails.
+  A bill of more than 19 lines, which only a visitor's can be, folds in any window under 650 px high.
 - No window that's at least 280 px wide scrolls sideways.
 - The spotlight darkens the ring, but not the speech balloons or the board.
 - The face of all wood type on a gold placard has a contrast of at least 3 to 1 with the gold.
@@ -46,7 +47,7 @@ It's written in Stet, whose pages are experimental, and has been tried only in C
 - An order has one to ten lines. A line with nothing but spaces in its three boxes is ignored.
 - A name has 1 to 18 characters, once spaces are trimmed and runs of them made single. It may have
   a to z in either case, digits, spaces, hyphens, ampersands and apostrophes. It's written in lower
-  case, with ‘ and ’ made straight. Names may repeat.
+  case, with ‘ and ’ made straight. A pasted tab counts as a space. Names may repeat.
 - Shillings are 0 to 19 and pence 0 to 11, in digits alone. An empty box is 0. A line costs at least
   1d, and the order 19s 11d at most.
 - The form shows the total, and what's left or over. It leaves out a price that it can't read, and
@@ -60,8 +61,8 @@ It's written in Stet, whose pages are experimental, and has been tried only in C
   a space ends a word. Sweets count as a ware, though no seed's bill has them.
 - If the order is short of 19s 11d, a placard announces its total, the grocer rules it off, and
   Mrs Pym makes up the difference at the usual prices. She repeats no ware, and takes none that's the
-  last word of a visitor's line. If she can afford nothing more, she ends with sweets, at a shilling
-  or less. The same order always gets the same additions.
+  last word of a visitor's line. If some is still wanting and no ware is cheap enough, she ends with
+  sweets, at a shilling or less. The same order always gets the same additions.
 - The finale is the same. The sweets and the last matches may appear even if the visitor has some.
 - One or two strongmen wait their turn beside the tower. Three or more run straight to their places.
 - Names are shown whole. One that's too wide for the bill or the balloon is written narrower, at the
@@ -78,12 +79,21 @@ by the form's rules.
 
 ## What's proved and what's tested
 
-These are **proved**, for every seed:
+These are **proved**, for every seed and every order:
 
 - A bill and its scenes always get made, without a panic.
-- A bill opens with tea, bacon and candles, and repeats no ware. The last line is a penny box of
-  matches, and the lines before it come to exactly 19s 11d.
-- Every price is within the range that's listed for its ware.
+- The last line is a penny box of matches, and the lines before it come to exactly 19s 11d.
+- A seed's bill opens with tea, bacon and candles, and repeats no ware.
+- An order that's accepted has one to ten lines, and comes to 19s 11d at most. They're the form's
+  lines that aren't blank, in order, at the shillings and pence that were typed, and they add up to
+  the form's total. Each name is the typed one, tidied, and has 1 to 18 of the allowed characters.
+  The tidying is only tested. So is that every good order is accepted.
+- A visitor's bill opens with exactly those lines, and has 27 at most. Mrs Pym adds only wares, and
+  none twice. Any sweets come last, at a shilling or less, and she takes nothing else that a
+  visitor's line names. Finding the ware that a line names is only tested.
+- Every price but a visitor's is within the range that's listed for its ware.
+- No scene rules the bill off, except at the end of a visitor's order. That a short order has such a
+  scene, and a full one doesn't, is only tested.
 - At every instant, even in a tumble, the list of who is in the ring is worth the prices that have
   ink on the bill. The three figures for the board and the bill's total count the heads on that list.
   It has one performer for each filled place in the tower, the pyramid and the queues.
@@ -102,9 +112,10 @@ These are **proved**, for every seed:
   alone and the whole bill.
 - Each step of a glide moves toward the scroll position, and never past it.
 
-**The proofs stop** at the edge of rules/. They start from a seed and the fraction that's been
-scrolled, and end at the lists of performers and of entries on the bill. rules/promises.stet joins
-them up by making the same calls as performance.stet, so keep those two alike.
+**The proofs stop** at the edge of rules/. They start from a seed or the form's boxes, and the fraction
+that's been scrolled, and end at the lists of performers and of entries on the bill.
+rules/promises.stet joins them up by making the same calls as performance.stet, so keep those two
+alike.
 
 These are **only tested**:
 
@@ -114,21 +125,29 @@ These are **only tested**:
   19s 11d. This is judged from photographs of seed 1, at each call, after each entrance, in three
   leaps and climbs and through the finale, and at some of those on a phone's screen.
 - Wherever scrolling pauses between tumbles, every coin is on stage and none lies over another,
-  though a limb may. That's tried at 200 steps of every leap and climb that a price can call for.
+  though a limb may. That's tried at 200 steps of every leap and climb that any price can call for,
+  up to nineteen strongmen, and at 40 steps of the call and the bow at every total.
   In a tumble, which lasts until the new strongman has landed, one performer may hide another.
 - The bill, the board and the headlines look like the right figures and letters. They're read from
   photographs of seed 1, by their likeness to the drawings in test/specimens. That leaves out the
-  handwritten w, and the wood type's J, Q, X, Z and £. Of those, only X is ever shown.
+  handwritten w, & and ', and the wood type's J, Q, X, Z, £, &, - and '. Every character that a name
+  may have is tested to have a drawing, and those were only looked at.
 - The bill and the ring's lettering stand out in light, dark and high-contrast themes.
 - Wherever scrolling pauses, the performers that are drawn match the bill and the board (seed 40).
 - Scrolling back puts every shape in the ring and on the bill where it was. That's compared in every
-  scene of two seeds with reduced motion, and in every kind of move of a third with gliding.
+  scene of two seeds and an order with reduced motion, and in every kind of move with gliding.
   Entrances are left out, since scrolling can't stop in one. So is the shiver at 19s 11d.
 - Nobody jumps, within a scene or between two. In seeds 0 to 9,999, which include all that the page
   draws for itself, each scene ends with every coin on stage and apart, and no two bills are the same.
 - The grocer and the headlines give the right prices, and each headline arrives with its ware.
 - The size of the bill's writing, what's in view, what's covered and the page's width. They're
-  measured at the end of a 19-line show, at 82 sizes of window, with and without a scroll bar.
+  measured at the end of a 19-line show, a 27-line one and one with the widest name, at 93 sizes of
+  window, with and without a scroll bar.
+- The widest names and prices fit the bill, the balloon and their headlines, at six sizes.
+- The form: its total, its explanations, cancelling, and use by keyboard and touch. It's measured at
+  seven sizes, with and without a scroll bar.
+- An order comes back the same from its address, and a bad one gets the notice.
+- Seeds 0 to 9,999 have the bills and the moves that they had before visitors could write their own.
 - The spotlight, the fold and the faces of the wood type, from photographs of seed 77.
 - The buttons, the address and reduced motion. Resizing keeps the show's place, to the pixel.
 
@@ -137,11 +156,12 @@ frame has called no more lines than its bill has. The alphabets panic at a chara
 
 ## The code
 
-Everything in the ring is a function of the seed and one number, the playhead. In site/src:
+Everything in the ring is a function of the bill and one number, the playhead. In site/src:
 
-- rules/ has the bill, the company, the scenes and the timeline, with all of the claims.
+- rules/ has the order, the bill, the company, the scenes and the timeline, with all of the claims.
 - ring/ has the choreography, the costumes and the scenery.
 - poster/ has the title, the headlines and the encore, and paper.stet has the handwritten bill.
+- order_form.stet is the form on which a visitor writes their own.
 - lettering/ has the wood type and the grocer's hand, both drawn as SVG paths for this page.
 - performance.stet follows the address and the scroll bar, and autoplay.stet is the Play button.
   Both measure the scrolling through scrolling.stet.
@@ -150,6 +170,7 @@ test/ has the scripts that judge photographs and measure the layout. They're in 
 page test can't read a screenshot's pixels or a font's size, and they need only Node and `chromium`,
 on the PATH or at CHROME_PATH.
 
-Of Stet's parts it uses the look and icons. The bill doesn't use extra/data_table, which is for
-sorting, filtering and selecting: this one is a drawing of a sheet of paper, whose lines are inked a
-stroke at a time and have to stay in order.
+Of Stet's parts it uses the look, icons and widgets/dialog. The bill doesn't use extra/data_table,
+which is for sorting, filtering and selecting: this one is a drawing of a sheet of paper, whose lines
+are inked a stroke at a time and have to stay in order. Nor does the form use its grid, since a cell
+cursor would only get in the way of three plain boxes to a line.
