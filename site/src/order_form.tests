@@ -141,10 +141,10 @@ test "an order can be written with the keyboard alone" {
   expect tab.address() == "/?order=ham.2.6_x.1.0"
 }
 
-test "an order can be written on a phone" {
+test "an order can be written on a small touch screen" {
   tab = open_blank_tab()
   tab.add_touch_screen()
-  tab.resize(390, 800)
+  tab.resize(280, 480)
   tab.visit("/?seed=1")
   tab.tap(at_title)
   tab.tap("Add a line")
@@ -223,5 +223,14 @@ test "Play doesn't cover the form's button at the title" {
   for (width, height) in [(280, 480), (480, 320), (667, 375), (700, 560), (901, 500)] {
     tab.resize(width, height)
     expect not tab.bounding_box(at_title).overlaps(tab.bounding_box("Play"))
+  }
+}
+
+test "the form's button is on the title's first screen" {
+  tab = open_show()
+  for (width, height) in [(280, 480), (390, 560), (512, 510), (667, 375), (1280, 800)] {
+    tab.resize(width, height)
+    expect tab.bounding_box(css(".masthead")).height == F64(height)
+    expect not tab.overflows_horizontally(css(".masthead .row"))
   }
 }

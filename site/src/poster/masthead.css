@@ -34,7 +34,16 @@ h1 span { display: block; }
   text-wrap: balance;
 }
 
-.row { justify-content: center; gap: 0.6rem 1rem; }
+/* The buttons share one row in any window, so that neither is pushed off the first screen. */
+.row { flex-wrap: nowrap; justify-content: center; gap: min(1rem, 3vw); max-width: 100%; }
+
+.row :global(.ticket) {
+  flex: 0 1 auto;
+  padding-block: 0.2em;
+  font-size: clamp(0.65rem, 2.9vw, 0.95rem);
+  line-height: 1.15;
+  white-space: normal;
+}
 
 .apology {
   padding: 0.4em 1em;
@@ -83,7 +92,7 @@ h1 span { display: block; }
 
 /* These keep clear of the Play button, in whichever corner autoplay.css has it. */
 @media (max-width: 900px) {
-  .row { margin-right: 6.3rem; }
+  .row { margin-right: 7rem; }
 }
 
 @media (orientation: portrait), (max-width: 600px) and (min-height: 480px) {
