@@ -18,6 +18,15 @@ It's written in Stet, whose pages are experimental, and has been tried only in C
     stet test --scripts # also judges photographs of the built page
     stet release        # writes the site to site/dist
 
+## An open question
+
+What should happen when Mrs Pym can't reach 19s 11d without meat or fish? It takes an order that
+names eight or more of the dearer wares at very low prices. Write butter, tea, coffee, biscuits,
+cheese, peaches, eggs and cocoa at 1d each, and 19s 3d is wanting, but all that's left to her comes
+to 18s at most, sweets included. For now the form won't start such an order with **No meat or fish**
+ticked, and says how to mend it. To perform it, she'd have to repeat a ware, take one of the
+visitor's, overpay or buy meat, or else the shop would need more wares.
+
 ## Its rules and limits
 
 - The *running total* is the sum of the prices written on the bill so far. A price is written as its
@@ -42,7 +51,8 @@ It's written in Stet, whose pages are experimental, and has been tried only in C
 
 ## A visitor's own bill
 
-**The form** stops Play. Cancel or Escape throws away what was typed, and changes nothing else.
+**The form** stops Play. Cancel or Escape throws away what was typed or ticked, and changes nothing
+else.
 
 - An order has one to ten lines. A line with nothing but spaces in its three boxes is ignored.
 - A name has 1 to 18 characters, once spaces are trimmed and runs of them made single. It may have
@@ -54,6 +64,9 @@ It's written in Stet, whose pages are experimental, and has been tried only in C
   says so.
 - An order that breaks a rule doesn't start, and each fault is explained beside its line. Nothing is
   rounded or cut short. A good order starts at the empty ring.
+- Below the lines is a tick box, **No meat or fish**, which starts unticked on a new order. If Mrs Pym
+  couldn't make the order up without them, it doesn't start while that's ticked. The form says how
+  much to add to the prices.
 
 **The show** opens with the visitor's lines, in their order.
 
@@ -62,7 +75,9 @@ It's written in Stet, whose pages are experimental, and has been tried only in C
 - If the order is short of 19s 11d, a placard announces its total, the grocer rules it off, and
   Mrs Pym makes up the difference at the usual prices. She repeats no ware, and takes none that's the
   last word of a visitor's line. If some is still wanting and no ware is cheap enough, she ends with
-  sweets, at a shilling or less. The same order always gets the same additions.
+  sweets, at a shilling or less. The same order with the same tick always gets the same additions.
+- With the box ticked, she takes no bacon, ham, salmon or sardines, and chooses among the other wares.
+  It speaks only for her, so a visitor who writes "ham" still gets it.
 - The finale is the same. The sweets and the last matches may appear even if the visitor has some.
 - One or two strongmen wait their turn beside the tower. Three or more run straight to their places.
 - Names are shown whole. One that's too wide for the bill or the balloon is written narrower, at the
@@ -74,8 +89,12 @@ by the form's rules.
 
 - A good order outranks a seed. With an unreadable or forbidden one, the page shows the seed's bill,
   and says so at the title. That order stays in the address, where it can be mended.
-- On a visitor's bill, **Change my bill** reopens the form with its lines. **The same again** replays
-  it, **Another bill** draws an ordinary one, and Back returns to the visitor's.
+- A ticked box is `&meat=no`, after the order. Any other value, or none, means unticked, and brings no
+  notice. A seed's bill ignores it. An order that the form won't start with the tick is a forbidden
+  one, and the tick stays in the address with any order that's unreadable or forbidden.
+- On a visitor's bill, **Change my bill** reopens the form with its lines and its tick. **The same
+  again** replays it, **Another bill** draws an ordinary one and drops the tick, and Back returns to
+  the visitor's.
 
 ## What's proved and what's tested
 
