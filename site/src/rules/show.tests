@@ -1,4 +1,5 @@
 import ./samples { bill_of }
+import ./wares { Ware }
 
 // Seed 1 begins with tea at 2s 10d and bacon at 1s 8d.
 test "bacon's pennies fill the tower, tumble, and start another" {
@@ -28,18 +29,33 @@ test "at each pose the ring holds the total as a grocer would write it" (seed: I
   }
 }
 
+// Adds a bill's lines and its show's moves to a fingerprint.
+fn imprint(edit fingerprint: Int, bill: Bill) {
+  var script = ""
+  for line in bill.lines { script.add("{line.item.name()} {line.price} ") }
+  for scene in scenes_of(bill) { script.add("{scene.move.name} ") }
+  for byte in script.bytes { fingerprint = (fingerprint * 131 + byte) % 1_000_000_007 }
+}
+
 // The fingerprint was taken before visitors could write their own bills.
 test "the first ten thousand seeds keep their bills and their shows" {
   var fingerprint = 0
-  for seed in 0..10_000 {
-    bill = Bill(seed)
-    var script = ""
-    for line in bill.lines { script.add("{line.item.name()} {line.price} ") }
-    for scene in scenes_of(bill) { script.add("{scene.move.name} ") }
-    for byte in script.bytes { fingerprint = (fingerprint * 131 + byte) % 1_000_000_007 }
+  for seed in 0..10_000 { imprint(edit fingerprint, Bill(seed)) }
+  expect fingerprint == 802_916_975
+}
+
+// The fingerprint was taken before Mrs Pym could be asked to leave the meat and fish.
+test "orders of every length and total keep their bills and their shows" {
+  var fingerprint = 0
+  for count in 1..=10 {
+    for pence in count..=239 {
+      wares = List.filled_by(count - 1, at => Ware.all[(pence + at * count) % Ware.all.size])
+      purchases = wares.map(ware => (Text(ware.name), 1)) + [(Text("hat"), pence - wares.size)]
+      imprint(edit fingerprint, bill_of(purchases))
+    }
   }
 
-  expect fingerprint == 802_916_975
+  expect fingerprint == 459_071_451
 }
 
 test "a short order is ruled off once, after its last line, and a full one never is" {
