@@ -15,6 +15,7 @@ const staples: List<Ware> = [:tea, :bacon, :candles]
 
 // Sweets and matches are kept at the till.
 const shelves = Ware.all.filter(ware => ware != :sweets and ware != :matches)
+const meatless_shelves = shelves.filter(ware => not ware.is_meat_or_fish())
 const sundries = shelves.filter(ware => not staples.has(ware))
 
 pub data Line { item: Item, price: Price }
@@ -74,22 +75,32 @@ pub fn Bill.for_order(order: Order) -> Bill {
     if ware != :sweets and is_named(ware, order.purchases) { not additions.has(:stocked(ware)) }
   }
 
+  // With the box ticked, she takes no meat or fish.
+  claim if order.is_meatless {
+    every item in additions { item is not :stocked(:bacon | :ham | :salmon | :sardines) }
+  }
+
   // Any sweets come last.
   claim every at in 0..additions.size - 1 { additions[at] != :stocked(:sweets) }
 
   var lines =
     order.purchases.map(purchase => Line { item: :ordered(purchase.name), price: purchase.price })
 
-  // The shortfall is the seed, so the same order always gets the same additions.
+  // The shortfall is the seed, so the same order and tick always get the same additions.
   shortfall = penny_short - cost(order.purchases)
   var rng = random.new(shortfall)
-  basket = top_up(shortfall, shelves_without(order.purchases), edit rng)
+  basket = top_up(shortfall, shelves_without(order.purchases, order.is_meatless), edit rng)
   lines.append(price_up(basket, shortfall, edit rng))
   lines.push(Line { item: :stocked(:matches), price: 1 })
   prove lines[order.purchases.size..lines.size - 1].map(line => line.item)
     == basket.map(ware => Item.stocked(ware))
   prove every ware in basket { ware == :sweets or not is_named(ware, order.purchases) }
   Bill { lines, own_lines: order.purchases.size }
+}
+
+// Returns the most that Mrs Pym can spend without meat or fish, after these purchases.
+pub fn most_without_meat(purchases: [Purchase]) -> Int {
+  dearest(shelves_without(purchases, true)) + Ware.sweets.high
 }
 
 // Says whether so many lines make up an order that Mrs Pym goes on to add to.
@@ -156,13 +167,13 @@ spec fn is_stocked(shelf: [Ware], gone: Int) -> Bool {
     and thrift(shelf) <= 106
 }
 
-fn shelves_without(purchases: [Purchase]) -> List<Ware> {
+fn shelves_without(purchases: [Purchase], is_meatless: Bool) -> List<Ware> {
   claim is_stocked(result, purchases.size)
   claim every ware: Ware {
     result.count_of(ware) <= if is_named(ware, purchases) { 0 } else { ration(ware) }
   }
 
-  var shelf = copy shelves
+  var shelf = if is_meatless { meatless_shelves } else { shelves }
   for done, purchase in purchases {
     invariant is_stocked(shelf, done)
     invariant every ware: Ware {

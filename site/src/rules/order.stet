@@ -1,4 +1,5 @@
 // A visitor's own order, and how it's read from what they typed.
+import ./bill { most_without_meat }
 import ./money { Price, pence_per_pound, pence_per_shilling, shillings_per_pound }
 
 pub const most_lines = 10
@@ -12,9 +13,13 @@ fn can_write(byte: u8) -> Bool { byte is 'a'..='z' | '0'..='9' | ' ' | '-' | '&'
 
 pub data Purchase { name: Name, price: Price }
 
-pub type Order { pub readonly purchases: List<Purchase> }
+// If it `is_meatless`, Mrs Pym adds no meat or fish. The visitor's own purchases may be anything.
+pub type Order { pub readonly purchases: List<Purchase>, pub readonly is_meatless: Bool = false }
   claim 1 <= @purchases.size <= 10
   claim cost(@purchases) <= 19 * 12 + 11
+  claim if @is_meatless {
+    cost(@purchases) + most_without_meat(@purchases) >= 19 * 12 + 11
+  }
 
 pub fn cost(purchases: [Purchase]) -> Int { purchases.sum(purchase => Int(purchase.price)) }
 
@@ -37,6 +42,7 @@ pub fn Order.read(rows: [Row]) -> Order? {
 
   // The total on the form is what the order costs.
   claim if result is some(order) { cost(order.purchases) == total_so_far(rows) }
+  claim if result is some(order) { not order.is_meatless }
 
   if rows.any(row => not row.faults().is_empty()) or order_fault(rows) is not none { return none }
 
@@ -64,6 +70,25 @@ spec fn is_as_typed(purchase: Purchase, row: Row) -> Bool {
 
 spec fn number_in(box: Str) -> Int? {
   if box.is_blank() { 0 } else { box.trim().bytes.parse_digits(10) }
+}
+
+// Returns the order with its box ticked or not, unless Mrs Pym then couldn't make it up.
+pub fn Order.with_tick(self, is_meatless: Bool) -> Order? {
+  claim (result is none)
+    == (is_meatless and cost(@purchases) + most_without_meat(@purchases) < 19 * 12 + 11)
+  claim if result is some(order) {
+    order.purchases == @purchases and order.is_meatless == is_meatless
+  }
+
+  if is_meatless and @wanting_without_meat() is not none { return none }
+  Order { purchases: @purchases, is_meatless }
+}
+
+// Returns the pence that would still be wanting if Mrs Pym bought all that she could but meat and
+// fish.
+pub fn Order.wanting_without_meat(self) -> Int? {
+  pence = most_pence - cost(@purchases) - most_without_meat(@purchases)
+  if pence > 0 { pence } else { none }
 }
 
 pub fn Order.rows(self) -> List<Row> {

@@ -47,3 +47,5 @@ pub table Ware | measure: Str | low: Price | high: Price | shape: Shape {
   sweets       | "1 bag"      | 1          | 12          | :jar
   matches      | "1 box"      | 1          | 1           | :matchbox
 }
+
+pub fn Ware.is_meat_or_fish(self) -> Bool { self is :bacon | :ham | :salmon | :sardines }
