@@ -12,10 +12,12 @@ pub fn open_show(seed: Int = 1) -> BrowserTab {
 }
 
 // Opens an order that's in its form for the address, and returns its scenes too.
-pub fn open_order(order: Str) -> (BrowserTab, List<Scene>) {
-  tab = open_tab("/?order={order.percent_encode()}")
+pub fn open_order(text: Str, is_meatless: Bool = false) -> (BrowserTab, List<Scene>) {
+  tick = if is_meatless { "&meat=no" } else { "" }
+  tab = open_tab("/?order={text.percent_encode()}{tick}")
   tab.set_frame_rate(10)
-  (tab, scenes_of(Bill.for_order(Order.decode(order) else panic("that order is refused"))))
+  order = Order.decode(text)?.with_tick(is_meatless) else panic("that order is refused")
+  (tab, scenes_of(Bill.for_order(order)))
 }
 
 // Scrolls to the first scene with this move and this many lines priced, and lets the ring catch up.
@@ -71,6 +73,12 @@ pub fn finished_bill(tab: BrowserTab) -> List<Text> {
     tab.count(css(".bill .entry")),
     row => writing_in(tab, ".entry:nth-child({row + 1})").join(" | "),
   )
+}
+
+// Picks out the lines of a finished bill that have meat or fish.
+pub fn meat_in(lines: [Text]) -> List<Text> {
+  wares: List<Text> = ["bacon", "ham", "salmon", "sardines"]
+  lines.filter(line => wares.any(ware => line.contains("{ware} |")))
 }
 
 pub fn scoreboard(tab: BrowserTab) -> Text {

@@ -17,7 +17,14 @@ live target = timeline.playhead_at(@scenes, @scrolled)
 live given_seed = router.query("seed")?.to_int()
 pub live seed = @given_seed else @spare_seed
 
-pub live order = if router.query("order") is some(text) { Order.decode(text) } else { none }
+live is_ticked = router.query("meat") == "no"
+
+pub live order = if router.query("order") is some(text) {
+  Order.decode(text)?.with_tick(@is_ticked)
+} else {
+  none
+}
+
 pub live is_order_unreadable = router.query("order") is not none and @order is none
 
 pub live bill = if @order is some(order) { Bill.for_order(order) } else { Bill(@seed) }
@@ -36,7 +43,8 @@ pub fn take_another_bill() {
 }
 
 pub fn take_order(new_order: Order) {
-  router.step("?order={new_order.encode()}")
+  text = new_order.encode()
+  router.step(if new_order.is_meatless { "?order={text}&meat=no" } else { "?order={text}" })
   rewind()
 }
 
@@ -49,12 +57,18 @@ pub fn rewind() {
 }
 
 // With the seed in the address, a reload or a link shows the same bill. An unreadable order is left
-// there, so that its notice stays up.
+// there with its tick, so that its notice stays up.
 task show_seed_in_address {
   run while @given_seed is none and @order is none
 
   if router.query("order") is some(text) {
-    router.replace("?order={text}&seed={@spare_seed}")
+    router.replace(
+      if @is_ticked {
+        "?order={text}&meat=no&seed={@spare_seed}"
+      } else {
+        "?order={text}&seed={@spare_seed}"
+      }
+    )
   } else {
     router.replace("?seed={@spare_seed}")
   }

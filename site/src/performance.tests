@@ -1,7 +1,7 @@
 import test_tabs { BoundingBox, BrowserTab, css, open_tab, role, wait }
 import ./helpers {
-  distance_to, finished_bill, head_count, open_order, open_show, scoreboard, scroll, scroll_through,
-  scroll_to, writing_in,
+  distance_to, finished_bill, head_count, meat_in, open_order, open_show, scoreboard, scroll,
+  scroll_through, scroll_to, writing_in,
 }
 import ./rules/show { Move, Scene }
 
@@ -375,4 +375,71 @@ test "a seed's address has no notice" {
   tab = open_show()
   expect tab.count(role(:alert)) == 0
   expect tab.texts(css(".price"))[..2] == ["two and tenpence", "one and eightpence"]
+}
+
+test "apples and lentils are made up with ham, unless the address says no meat" {
+  set_time_limit(2m)
+  (plain, _) = open_order("apples.1.6_lentils.0.9")
+  expect finished_bill(plain)[2..4] == ["1 lb coffee | 2 | 8", "1 lb ham | 2 | 9"]
+
+  (tab, show) = open_order("apples.1.6_lentils.0.9", is_meatless: true)
+  scroll_through(tab, show, :rule_off, 2)
+  expect 100.0 < tab.bounding_box(role(:heading, "two and threepence")).y < 400.0
+  lines = finished_bill(tab)
+  expect lines[..2] == ["apples | 1 | 6", "lentils | - | 9"] and meat_in(lines) == []
+  expect sum_of_bill(tab) == 27 + (17 * 12 + 8) + 1
+
+  tab.reload()
+  expect finished_bill(tab) == lines
+  other = open_tab("/?order=apples.1.6_lentils.0.9&meat=no", browser: "a friend's")
+  other.set_frame_rate(10)
+  expect finished_bill(other) == lines and other.count(role(:alert)) == 0
+}
+
+test "a visitor who says no meat still gets their own ham" {
+  set_time_limit(2m)
+  (plain, _) = open_order("ham.2.6_bread.0.4")
+  expect meat_in(finished_bill(plain)).any(line => line.starts_with("3 tins sardines"))
+
+  (tab, show) = open_order("ham.2.6_bread.0.4", is_meatless: true)
+  scroll_through(tab, show, :mount, 1)
+  expect cry(tab) == "For the ham, half a crown!"
+  expect tab.attribute(css(".stage .goods"), "data-shape") == "joint"
+  expect tab.has_text(css(".headline", showing: "Sawn in half"), "half a crown")
+  lines = finished_bill(tab)
+  expect lines[..2] == ["ham | 2 | 6", "bread | - | 4"] and meat_in(lines) == ["ham | 2 | 6"]
+  expect sum_of_bill(tab) == 34 + (17 * 12 + 1) + 1
+}
+
+test "a seed's bill keeps its bacon, whatever the address says of meat" {
+  tab = open_tab("/?seed=1&meat=no")
+  tab.set_frame_rate(10)
+  expect tab.count(role(:alert)) == 0
+  expect finished_bill(tab)[..2] == ["1 lb tea | 2 | 10", "1 lb bacon | 1 | 8"]
+}
+
+test "any other word for meat means unticked, and brings no notice" {
+  set_time_limit(2m)
+  (tab, _) = open_order("hat.0.6")
+  lines = finished_bill(tab)
+  expect lines.count(line => line.contains(" salmon |") or line.contains(" ham |")) == 2
+  for word in ["perhaps", "", "No"] {
+    tab.visit("/?order=hat.0.6&meat={word}")
+    expect tab.count(role(:alert)) == 0 and finished_bill(tab) == lines
+  }
+}
+
+test "a bad order keeps its tick, and one that needs meat is never performed without the tick" {
+  set_time_limit(2m)
+  needs_meat =
+    "butter.0.1_tea.0.1_coffee.0.1_biscuits.0.1_cheese.0.1_peaches.0.1_eggs.0.1_cocoa.0.1"
+  bad = each("hat.20.0", needs_meat)
+  tab = open_tab("/?order={bad}&meat=no")
+  for _ in 0..2 {
+    expect tab.address().starts_with("/?order={bad}&meat=no&seed=")
+    expect tab.has_text(css(".masthead [role=alert]"), "couldn't be read")
+    expect tab.is_visible(role(:heading, "Breathtaking bacon"))
+    expect tab.texts(css(".bill .serial"))[0].starts_with("No. ")
+    tab.reload()
+  }
 }
