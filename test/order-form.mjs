@@ -6,6 +6,10 @@ import { laptop, withTab } from "./lib/browser.mjs"
 
 const sizes = [[280, 480], [390, 800], [479, 480], [480, 320], [683, 650], [844, 390], [1440, 900]]
 const fullOrder = { order: Array(10).fill(`${"w".repeat(18)}.1.11`).join("_") }
+const needsMeat = {
+  order: "butter tea coffee biscuits cheese peaches eggs cocoa cordial oatmeal"
+    .split(" ").map(ware => `${ware}.0.1`).join("_"),
+}
 
 const settle = tab => tab.run(async () => {
   for (let frame = 0; frame < 10; frame++) await new Promise(requestAnimationFrame)
@@ -50,7 +54,8 @@ function hardToUse() {
   const fontSizes = all("dialog *").map(element => parseFloat(getComputedStyle(element).fontSize))
   expect(Math.min(...fontSizes) >= 10, "some writing is under 10 px")
 
-  for (const control of all("dialog :is(input, button)")) {
+  // The tick box is tapped by its label, which holds it.
+  for (const control of all("dialog :is(input:not(#no-meat), button, .no-meat)")) {
     control.scrollIntoView({ block: "nearest" })
     expect(isInSight(control), "a control can't be reached")
     expect(Math.min(box(control).width, box(control).height) >= 43.5, "a control is too small to tap")
@@ -63,6 +68,10 @@ function hardToUse() {
 const topOfShow = tab => tab.run(() => document.querySelector("#show").getBoundingClientRect().y)
 
 async function checkWindow(tab, device, where) {
+  await tab.open(1, device)
+  await press(tab, ".masthead button:last-child")
+  assert.deepEqual(await tab.run(hardToUse), [], `${where}, with three blank lines`)
+
   await tab.open(fullOrder, device)
   await press(tab, ".masthead button:last-child")
   assert.deepEqual(await tab.run(hardToUse), [], where)
@@ -76,6 +85,13 @@ async function checkWindow(tab, device, where) {
   await retype(tab, "box-pence-6", "2")
   await press(tab, ".buttons button")
   assert(Math.abs(await topOfShow(tab)) < 1, `${where}: it doesn't start at the empty ring`)
+
+  await tab.open(needsMeat, device)
+  await press(tab, ".masthead button:last-child")
+  await press(tab, "#no-meat")
+  await press(tab, ".buttons button")
+  assert.equal(await tab.run(() => document.querySelectorAll(".fault").length), 1, where)
+  assert.deepEqual(await tab.run(hardToUse), [], `${where}, with the tick refused`)
 }
 
 // The scroll bar can still be dragged while the form is open.

@@ -73,6 +73,10 @@ input[aria-invalid="true"] { border: 2px solid var(--red); }
 .ghost { height: 44px; color: var(--teal); font-size: 1em; font-weight: 700; }
 .remove { width: 44px; padding: 0; }
 
+/* The tick box is small, so as not to be taken for a price, but its whole label can be tapped. */
+.no-meat { width: fit-content; min-height: 44px; gap: 0.5em; padding-inline: 0.5em; font-weight: 700; }
+.no-meat input { width: 24px; height: 24px; margin: 0; padding: 0; scroll-margin-block: 10px; }
+
 .faults { grid-column: 2 / -1; }
 .fault { color: var(--red); font-size: 0.9em; font-weight: 700; line-height: 1.25; }
 .faults .fault { margin-top: 0.25em; }

@@ -44,12 +44,19 @@ pub view OrderDialog() {
 
 view OrderForm() {
   var rows = performance.order?.rows() else List.filled(3, Row {})
+  var is_meatless = performance.order?.is_meatless else false
 
   // Nobody is told off for a line that they're still writing.
   var has_tried = false
 
+  live wanting = if @has_tried and @is_meatless {
+    Order.read(@rows)?.wanting_without_meat()
+  } else {
+    none
+  }
+
   fn start() {
-    if Order.read(@rows) is some(order) {
+    if Order.read(@rows)?.with_tick(@is_meatless) is some(order) {
       @opened_at = none
       return performance.take_order(order)
     }
@@ -62,6 +69,10 @@ view OrderForm() {
     }
 
     if order_fault(@rows) == :no_lines { Window.focus(id_of(:name, 0)) }
+    if @wanting is not none {
+      Window.focus("no-meat")
+      Window.scroll_into_view("no-meat")
+    }
   }
 
   fn add_line() {
@@ -97,10 +108,25 @@ view OrderForm() {
           <Icon name={icons.plus}/>"Add a line"
         </button>
       }
+      <label class="no-meat">
+        <input
+          id="no-meat"
+          type="checkbox"
+          aria-invalid={@wanting is not none}
+          checked={edit @is_meatless}
+        />
+        "No meat or fish"
+      </label>
     </div>
     <p class="tally" role="status">{tally(@rows)}</p>
     if @has_tried and order_fault(@rows) is some(fault) {
       <p class="fault" role="alert">{explain_order(fault)}</p>
+    }
+    if @wanting is some(pence) {
+      <p class="fault" role="alert">
+        "Mrs Pym can't make this up without meat or fish. "
+        "Add {in_figures(pence)} to the prices, or untick the box."
+      </p>
     }
     <div class="buttons">
       <button class="ticket">"Start the show"</button>

@@ -1,11 +1,13 @@
 import test_tabs { BrowserTab, css, open_blank_tab, open_tab, role, wait }
-import ./helpers { finished_bill, head_count, open_order, open_show, scroll }
+import ./helpers { finished_bill, head_count, meat_in, open_order, open_show, scroll }
 
 with test_tabs
 
 const at_title = css(".masthead button:last-child")
 const at_encore = css(".encore button:last-child")
 const goose = "goose.12.6_plum pudding.3.9_1 lb tea.2.8"
+const no_meat = "No meat or fish"
+const apples = "apples.1.6_lentils.0.9"
 
 fn write(tab: BrowserTab, lines: [(Text, Text, Text)]) {
   for at, line in lines {
@@ -233,4 +235,117 @@ test "the form's button is on the title's first screen" {
     expect tab.bounding_box(css(".masthead")).height == F64(height)
     expect not tab.overflows_horizontally(css(".masthead .row"))
   }
+}
+
+test "the box starts unticked, and only a ticked one goes in the address" {
+  set_time_limit(2m)
+  is_ticked = each(false, true)
+  tab = open_show()
+  tab.click(at_title)
+  expect not tab.is_checked(no_meat)
+  write(tab, [("apples", "1", "6"), ("lentils", "", "9")])
+  if is_ticked { tab.click(no_meat) }
+  tab.click("Start the show")
+  expect_empty_ring(tab)
+  expect tab.address() == if is_ticked { "/?order={apples}&meat=no" } else { "/?order={apples}" }
+  expect meat_in(finished_bill(tab)).is_empty() == is_ticked
+}
+
+test "the box is unticked without a good order, whatever the address says" {
+  tab = open_tab(
+    each("/?seed=1&meat=no", "/?order=hat.20.0&meat=no", "/?order=hat.0.6&meat=perhaps")
+  )
+  tab.click(at_title)
+  expect not tab.is_checked(no_meat)
+}
+
+test "cancelling keeps the tick, starting changes it, and Back restores it" {
+  set_time_limit(2m)
+  (tab, _) = open_order(apples, is_meatless: true)
+  (address, lines) = (tab.address(), finished_bill(tab))
+  for by_key in [true, false] {
+    tab.click(at_encore)
+    expect tab.is_checked(no_meat)
+    tab.click(no_meat)
+    if by_key { tab.press("escape") } else { tab.click("Cancel") }
+    expect tab.address() == address and finished_bill(tab) == lines
+  }
+
+  tab.click(at_encore)
+  expect tab.is_checked(no_meat)
+  tab.click(no_meat)
+  tab.click("Start the show")
+  expect tab.address() == "/?order={apples}"
+  expect finished_bill(tab)[2..4] == ["1 lb coffee | 2 | 8", "1 lb ham | 2 | 9"]
+  tab.back()
+  expect tab.address() == address and finished_bill(tab) == lines and meat_in(lines) == []
+}
+
+test "the same again keeps the tick, and another bill drops it" {
+  set_time_limit(2m)
+  (tab, _) = open_order(apples, is_meatless: true)
+  (address, lines) = (tab.address(), finished_bill(tab))
+  tab.click("The same again")
+  expect_empty_ring(tab)
+  expect tab.address() == address and finished_bill(tab) == lines
+
+  tab.click("Another bill")
+  expect tab.address().starts_with("/?seed=") and not tab.address().contains("meat")
+  expect tab.texts(at_title) == ["Write your own bill"]
+  tab.click(at_title)
+  expect not tab.is_checked(no_meat)
+  tab.click("Cancel")
+  tab.back()
+  expect tab.address() == address and finished_bill(tab) == lines
+}
+
+test "an order that can't be made up without meat is explained, and starts once it's mended" {
+  set_time_limit(2m)
+  keeps_tick = each(true, false)
+  rest = "tea.0.1_coffee.0.1_biscuits.0.1_cheese.0.1_peaches.0.1_eggs.0.1_cocoa.0.1"
+  (tab, _) = open_order("butter.0.1_{rest}")
+  tab.click(at_title)
+  tab.click(no_meat)
+  expect tab.count(css(".fault")) == 0
+  tab.click("Start the show")
+  expect tab.texts(css(".fault")) == [
+    "Mrs Pym can't make this up without meat or fish. Add 1s 3d to the prices, or untick the box.",
+  ]
+  expect tab.is_focused(no_meat) and tab.is_checked(no_meat)
+  expect tab.address() == "/?order=butter.0.1_{rest}"
+
+  if keeps_tick { write(tab, [("butter", "1", "4")]) } else { tab.click(no_meat) }
+  expect tab.count(css(".fault")) == 0
+  tab.click("Start the show")
+  expect_empty_ring(tab)
+  expect tab.address()
+    == if keeps_tick { "/?order=butter.1.4_{rest}&meat=no" } else { "/?order=butter.0.1_{rest}" }
+  expect meat_in(finished_bill(tab)).is_empty() == keeps_tick
+}
+
+// That the whole label can be brought into view is measured by test/order-form.mjs.
+test "in the smallest windows, the box is reached by Tab, and ticked by Space or a tap on its label" {
+  (width, height) = each((280, 480), (480, 320))
+  tab = open_blank_tab()
+  tab.add_touch_screen()
+  tab.resize(width, height)
+  tab.visit("/?seed=1")
+  tab.tap(at_title)
+
+  // Each of the three lines has four stops, and then comes Add a line.
+  for _ in 0..13 { tab.press("tab") }
+  wait(1s)
+  expect tab.is_focused(no_meat)
+  (box, sheet) = (tab.bounding_box(css("#no-meat")), tab.bounding_box(css(".sheet-of-lines")))
+  expect sheet.y <= box.y and box.y + box.height <= sheet.y + sheet.height
+  tab.press("space")
+  expect tab.is_checked(no_meat)
+  tab.press("space")
+  expect not tab.is_checked(no_meat)
+
+  // The label's middle is on its words, and clear of the box.
+  label = tab.bounding_box(css(".no-meat"))
+  expect box.x + box.width < label.x + label.width / 2.0
+  tab.tap(css(".no-meat"))
+  expect tab.is_checked(no_meat)
 }
