@@ -89,18 +89,30 @@ pub fn Bill.for_order(order: Order) -> Bill {
   // The shortfall is the seed, so the same order and tick always get the same additions.
   shortfall = penny_short - cost(order.purchases)
   var rng = random.new(shortfall)
-  basket = top_up(shortfall, shelves_without(order.purchases, order.is_meatless), edit rng)
+  basket = top_up(shortfall, shelves_for(order), edit rng)
   lines.append(price_up(basket, shortfall, edit rng))
   lines.push(Line { item: :stocked(:matches), price: 1 })
   prove lines[order.purchases.size..lines.size - 1].map(line => line.item)
     == basket.map(ware => Item.stocked(ware))
   prove every ware in basket { ware == :sweets or not is_named(ware, order.purchases) }
+  prove every ware in basket { not (order.is_meatless and ware.is_meat_or_fish()) }
   Bill { lines, own_lines: order.purchases.size }
 }
 
 // Returns the most that Mrs Pym can spend without meat or fish, after these purchases.
 pub fn most_without_meat(purchases: [Purchase]) -> Int {
-  dearest(shelves_without(purchases, true)) + Ware.sweets.high
+  // That's a shilling's worth of sweets, and every ware that she may have at its highest price.
+  spec allowed = Ware.all.filter(
+    ware => ware is not :sweets | :matches
+      and not ware.is_meat_or_fish()
+      and not is_named(ware, purchases)
+  )
+  claim result == 12 + allowed.sum(ware => Int(ware.high))
+
+  shelf = without(purchases, meatless_shelves)
+  prove every ware: Ware { shelf.count_of(ware) == allowed.count_of(ware) }
+  proof permutation_sum(shelf, allowed, ware => Int(ware.high))
+  dearest(shelf) + Ware.sweets.high
 }
 
 // Says whether so many lines make up an order that Mrs Pym goes on to add to.
@@ -161,23 +173,41 @@ spec fn thrift(wares: [Ware]) -> Int { wares.sum(ware => max(0, 22 - Int(ware.hi
 
 // This is the least that's left when so many wares have gone from the shelves.
 spec fn is_stocked(shelf: [Ware], gone: Int) -> Bool {
-  within(13, shelf) >= 12 - gone
-    and within(19, shelf) >= 20 - gone
-    and modest_worth(shelf) >= 476 - 23 * gone
-    and thrift(shelf) <= 106
+  within(13, shelf) >= 11 - gone and within(15, shelf) >= 16 - gone and thrift(shelf) <= 106
 }
 
-fn shelves_without(purchases: [Purchase], is_meatless: Bool) -> List<Ware> {
-  claim is_stocked(result, purchases.size)
+// Returns what Mrs Pym may choose from, which with sweets is enough to make the order up.
+fn shelves_for(order: Order) -> List<Ware> {
+  claim is_stocked(result, 10) and cost(order.purchases) + dearest(result) + 12 >= penny_short
   claim every ware: Ware {
-    result.count_of(ware) <= if is_named(ware, purchases) { 0 } else { ration(ware) }
+    result.count_of(ware) <= if is_named(ware, order.purchases) { 0 } else { ration(ware) }
   }
 
-  var shelf = if is_meatless { meatless_shelves } else { shelves }
+  claim every ware: Ware {
+    if order.is_meatless and ware.is_meat_or_fish() { result.count_of(ware) == 0 }
+  }
+
+  if order.is_meatless { return without(order.purchases, meatless_shelves) }
+  shelf = without(order.purchases, shelves)
+  prove dearest(shelf) >= modest_worth(shelf)
+  shelf
+}
+
+// Takes the wares that a visitor has named off a shelf.
+fn without(purchases: [Purchase], stock: [Ware]) -> List<Ware> {
+  proved require is_stocked(stock, 0) and every ware: Ware { stock.count_of(ware) <= 1 }
+  claim is_stocked(result, purchases.size)
+  claim modest_worth(result) >= modest_worth(stock) - 23 * purchases.size
+  claim every ware: Ware {
+    result.count_of(ware) == if is_named(ware, purchases) { 0 } else { stock.count_of(ware) }
+  }
+
+  var shelf: List<Ware> = stock
   for done, purchase in purchases {
-    invariant is_stocked(shelf, done)
+    invariant is_stocked(shelf, done) and modest_worth(shelf) >= modest_worth(stock) - 23 * done
     invariant every ware: Ware {
-      shelf.count_of(ware) <= if is_named(ware, purchases[..done]) { 0 } else { ration(ware) }
+      shelf.count_of(ware)
+        == if is_named(ware, purchases[..done]) { 0 } else { stock.count_of(ware) }
     }
 
     if ware_named(purchase.name) is some(ware) and shelf.find(ware) is some(at) {
@@ -191,6 +221,7 @@ fn shelves_without(purchases: [Purchase], is_meatless: Bool) -> List<Ware> {
 // Mrs Pym takes whatever she can afford, until her basket can be priced up to the shortfall.
 fn top_up(shortfall: Int, take shelf: List<Ware>, edit rng: Rng) -> List<Ware> {
   proved require 0 <= shortfall < penny_short and is_stocked(shelf, 10)
+  proved require shortfall <= dearest(shelf) + 12
   proved require every ware: Ware { shelf.count_of(ware) <= ration(ware) }
   claim cheapest(result) <= shortfall <= dearest(result) and result.size <= 16
   claim every ware: Ware {
@@ -206,21 +237,21 @@ fn top_up(shortfall: Int, take shelf: List<Ware>, edit rng: Rng) -> List<Ware> {
       basket.count_of(ware) + shelf.count_of(ware) == (old shelf).count_of(ware)
     }
 
-    invariant dearest(basket) + modest_worth(shelf) >= 246
+    invariant shortfall <= dearest(basket) + dearest(shelf) + 12
     invariant basket.size <= 16 and dearest(basket) >= 22 * basket.size - 106 + thrift(shelf)
 
     // Every price can rise by threepence. So each ware that she takes leaves her able to afford a
     // dearer one, for as long as more than a shilling is wanting.
     invariant cheapest(basket) <= shortfall
       and dearest(basket) >= cheapest(basket) + 3 * basket.size
-    invariant within(13, shelf) >= 2 - basket.size and within(19, shelf) >= 10 - basket.size
+    invariant within(13, shelf) >= 1 - basket.size and within(15, shelf) >= 6 - basket.size
     decreases shelf.size
 
     left = shortfall - cheapest(basket)
     at = shelf.find_where(ware => ware.low <= left) else {
-      prove shelf.size > 0 and left < 26
+      prove shelf.size == 0 or left < 26
       prove left < 13 or within(13, shelf) == 0
-      prove left < 19 or within(19, shelf) == 0
+      prove left < 15 or within(15, shelf) == 0
       prove shortfall - dearest(basket) <= 12
       prove not basket.has(:sweets)
       basket.push(:sweets)
