@@ -20,12 +20,12 @@ It's written in Stet, whose pages are experimental, and has been tried only in C
 
 ## An open question
 
-What should happen when Mrs Pym can't reach 19s 11d without meat or fish? It takes an order that
-names eight or more of the dearer wares at very low prices. Write butter, tea, coffee, biscuits,
-cheese, peaches, eggs and cocoa at 1d each, and 19s 3d is wanting, but all that's left to her comes
-to 18s at most, sweets included. For now the form won't start such an order with **No meat or fish**
-ticked, and says how to mend it. To perform it, she'd have to repeat a ware, take one of the
-visitor's, overpay or buy meat, or else the shop would need more wares.
+What should happen when Mrs Pym can't reach 19s 11d without meat or fish? It takes an order of under
+5s 6d that names eight or more of the dearer wares. Write butter, tea, coffee, biscuits, cheese,
+peaches, eggs and cocoa at 1d each, and 19s 3d is wanting, but all that's left to her comes to 18s at
+most, sweets included. For now the form won't start such an order with **No meat or fish** ticked,
+and says how to mend it. To perform it, she'd have to repeat a ware, take one of the visitor's,
+overpay or buy meat, or else the shop would need more wares.
 
 ## Its rules and limits
 
@@ -110,6 +110,10 @@ These are **proved**, for every seed and every order:
 - A visitor's bill opens with exactly those lines, and has 27 at most. Mrs Pym adds only wares, and
   none twice. Any sweets come last, at a shilling or less, and she takes nothing else that a
   visitor's line names. Finding the ware that a line names is only tested.
+- If the order is ticked, nothing that she adds is bacon, ham, salmon or sardines. The tick changes
+  none of the visitor's lines. It's refused only when all that she may take, at its highest prices
+  and with a shilling's worth of sweets, comes to less than is wanting. Carrying the tick from the
+  box through the address is only tested.
 - Every price but a visitor's is within the range that's listed for its ware.
 - No scene rules the bill off, except at the end of a visitor's order. That a short order has such a
   scene, and a full one doesn't, is only tested.
@@ -163,10 +167,11 @@ These are **only tested**:
   measured at the end of a 19-line show, a 27-line one and one with the widest name, at 93 sizes of
   window, with and without a scroll bar.
 - The widest names and prices fit the bill, the balloon and their headlines, at six sizes.
-- The form: its total, its explanations, cancelling, and use by keyboard and touch. It's measured at
-  seven sizes, with and without a scroll bar.
-- An order comes back the same from its address, and a bad one gets the notice.
+- The form: its total, its tick box, its explanations, cancelling, and use by keyboard and touch.
+  It's measured at seven sizes, with and without a scroll bar.
+- An order and its tick come back the same from their address, and a bad order gets the notice.
 - Seeds 0 to 9,999 have the bills and the moves that they had before visitors could write their own.
+  Unticked orders have those that they had before the box, in one order of every length and total.
 - The spotlight, the fold and the faces of the wood type, from photographs of seed 77.
 - The buttons, the address and reduced motion. Resizing keeps the show's place, to the pixel.
 
