@@ -109,7 +109,7 @@ pub fn most_without_meat(purchases: [Purchase]) -> Int {
   )
   claim result == 12 + allowed.sum(ware => Int(ware.high))
 
-  shelf = without(purchases, meatless_shelves)
+  shelf = shelves_without(purchases, meatless_shelves)
   prove every ware: Ware { shelf.count_of(ware) == allowed.count_of(ware) }
   proof permutation_sum(shelf, allowed, ware => Int(ware.high))
   dearest(shelf) + Ware.sweets.high
@@ -187,14 +187,14 @@ fn shelves_for(order: Order) -> List<Ware> {
     if order.is_meatless and ware.is_meat_or_fish() { result.count_of(ware) == 0 }
   }
 
-  if order.is_meatless { return without(order.purchases, meatless_shelves) }
-  shelf = without(order.purchases, shelves)
+  if order.is_meatless { return shelves_without(order.purchases, meatless_shelves) }
+  shelf = shelves_without(order.purchases, shelves)
   prove dearest(shelf) >= modest_worth(shelf)
   shelf
 }
 
 // Takes the wares that a visitor has named off a shelf.
-fn without(purchases: [Purchase], stock: [Ware]) -> List<Ware> {
+fn shelves_without(purchases: [Purchase], stock: [Ware]) -> List<Ware> {
   proved require is_stocked(stock, 0) and every ware: Ware { stock.count_of(ware) <= 1 }
   claim is_stocked(result, purchases.size)
   claim modest_worth(result) >= modest_worth(stock) - 23 * purchases.size
