@@ -98,28 +98,41 @@ by the form's rules.
 
 ## What's proved and what's tested
 
-These are **proved**, for every seed and every order:
+These are **proved**, for every seed and every order.
+
+Of the bill:
 
 - A bill and its scenes always get made, without a panic.
 - The last line is a penny box of matches, and the lines before it come to exactly 19s 11d.
 - A seed's bill opens with tea, bacon and candles, and repeats no ware.
-- An order that's accepted has one to ten lines, and comes to 19s 11d at most. They're the form's
-  lines that aren't blank, in order, at the shillings and pence that were typed, and they add up to
-  the form's total. Each name is the typed one, tidied, and has 1 to 18 of the allowed characters.
-  The tidying is only tested. So is that every good order is accepted.
-- A visitor's bill opens with exactly those lines, and has 27 at most. Mrs Pym adds only wares, and
-  none twice. Any sweets come last, at a shilling or less, and she takes nothing else that a
-  visitor's line names. Finding the ware that a line names is only tested.
-- If the order is ticked, nothing that she adds is bacon, ham, salmon or sardines. The tick changes
-  none of the visitor's lines. It's refused only when all that she may take, at its highest prices
-  and with a shilling's worth of sweets, comes to less than is wanting. Carrying the tick from the
-  box through the address is only tested.
 - Every price but a visitor's is within the range that's listed for its ware.
-- No scene rules the bill off, except at the end of a visitor's order. That a short order has such a
-  scene, and a full one doesn't, is only tested.
-- At every instant, even in a tumble, the list of who is in the ring is worth the prices that have
-  ink on the bill. The three figures for the board and the bill's total count the heads on that list.
-  It has one performer for each filled place in the tower, the pyramid and the queues.
+
+Of a visitor's order:
+
+- An order that the form accepts has one to ten lines, and comes to 19s 11d at most. It has each line
+  that isn't blank, in order, at the price that was typed, and adds up to the form's total. Each name
+  is the typed one, tidied, and has 1 to 18 of the allowed characters. Tidying a name, telling which
+  lines are blank and accepting every good order are only tested.
+- An order's bill opens with exactly its lines, ticked or not, and has 27 lines at most.
+- Mrs Pym adds only the shop's wares, and none twice. Any sweets are her last addition, at a shilling
+  or less. Sweets aside, she takes no ware that a visitor's line names. Finding the ware that a line
+  names is only tested.
+- If the order is ticked, she adds no bacon, ham, salmon or sardines.
+- A tick is refused only if she couldn't reach 19s 11d with every ware that's left to her, at its
+  highest price, and a shilling's worth of sweets. That the tick bars no more than those four wares
+  is only tested.
+- The scene in which the grocer rules off an order comes only after the visitor's last line. That a
+  short order has that scene and a full one doesn't, and where the rule is drawn, are only tested.
+
+**The trip through the address is only tested.** The form puts the order and its tick in the address,
+and the show reads them back from there. So it's tested, and not proved, that the order and the tick
+that are performed are the ones that the form accepted.
+
+Of the show:
+
+- At every instant, even in a tumble, the performers are worth the prices that have ink on the bill.
+  The pounds, shillings and pence for the board and the bill's total are a count of those performers.
+  Each filled place in the tower, the pyramid and the queues has one performer.
 - The wares are called in the bill's order. Each price runs in straight after its call, and has no
   ink until then. The ware's name is written by the end of its call.
 - Before a ware is called, everyone has climbed and every twelve pennies have tumbled. A tumble
@@ -128,15 +141,15 @@ These are **proved**, for every seed and every order:
 - Every show ends in the same way: the trembling, the remembering, the last penny's entrance, the
   ladder, the two tumbles and the ovation. At the first two of those, nineteen shillings and eleven
   pennies are up, and nobody else is in the ring.
-- Every scene but an entrance has its own stretch of scrolling, and the frame for a position in that
-  stretch is of that scene, and as far through it. No position's frame has a price half in the ring
-  or half written.
-- The frame for the top has an empty ring and a blank bill. The one for the bottom has the elephant
-  alone and the whole bill.
-- Each step of a glide moves toward the scroll position, and never past it.
+- Every scene but a price's entrance has its own stretch of scrolling. Stopping partway through the
+  stretch shows that scene, just as far through. No stop leaves a price half in the ring or half
+  written.
+- The top of the show has an empty ring and a blank bill. The bottom has the elephant alone and the
+  whole bill.
+- As the show glides to catch up with the scrolling, each step moves toward it, and never past it.
 
-**The proofs stop** at the edge of rules/. They start from a seed or the form's boxes, and the fraction
-that's been scrolled, and end at the lists of performers and of entries on the bill.
+**The proofs stop** before anything is drawn. They start from a seed or an order, and the fraction
+that's been scrolled, and end at two lists: who is in the ring, and what's written on the bill.
 rules/promises.stet joins them up by making the same calls as performance.stet, so keep those two
 alike.
 
