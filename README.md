@@ -18,15 +18,6 @@ It's written in Stet, whose pages are experimental, and has been tried only in C
     stet test --scripts # also judges photographs of the built page
     stet release        # writes the site to site/dist
 
-## An open question
-
-What should happen when Mrs Pym can't reach 19s 11d without meat or fish? It takes an order of under
-5s 6d that names eight or more of the dearer wares. Write butter, tea, coffee, biscuits, cheese,
-peaches, eggs and cocoa at 1d each, and 19s 3d is wanting, but all that's left to her comes to 18s at
-most, sweets included. For now the form won't start such an order with **No meat or fish** ticked,
-and says how to mend it. To perform it, she'd have to repeat a ware, take one of the visitor's,
-overpay or buy meat, or else the shop would need more wares.
-
 ## Its rules and limits
 
 - The *running total* is the sum of the prices written on the bill so far. A price is written as its
@@ -66,7 +57,8 @@ else.
   rounded or cut short. A good order starts at the empty ring.
 - Below the lines is a tick box, **No meat or fish**, which starts unticked on a new order. If Mrs Pym
   couldn't make the order up without them, it doesn't start while that's ticked. The form says how
-  much to add to the prices.
+  much to add to the prices. That takes an order of under 5s 6d that names eight or more of the dearer
+  wares.
 
 **The show** opens with the visitor's lines, in their order.
 
@@ -90,11 +82,15 @@ by the form's rules.
 - A good order outranks a seed. With an unreadable or forbidden one, the page shows the seed's bill,
   and says so at the title. That order stays in the address, where it can be mended.
 - A ticked box is `&meat=no`, after the order. Any other value, or none, means unticked, and brings no
-  notice. A seed's bill ignores it. An order that the form won't start with the tick is a forbidden
-  one, and the tick stays in the address with any order that's unreadable or forbidden.
+  notice. A seed's bill ignores it. The tick stays in the address with any order that's unreadable
+  or forbidden.
+- An order that the form won't start with the tick is a forbidden one. It gets the usual notice and a
+  seed's bill, which may have meat.
 - On a visitor's bill, **Change my bill** reopens the form with its lines and its tick. **The same
   again** replays it, **Another bill** draws an ordinary one and drops the tick, and Back returns to
   the visitor's.
+- Back returns to the right bill, but needn't find the same place in it if the window has changed size
+  meanwhile.
 
 ## What's proved and what's tested
 

@@ -323,6 +323,22 @@ test "an order that can't be made up without meat is explained, and starts once 
   expect meat_in(finished_bill(tab)).is_empty() == keeps_tick
 }
 
+test "an old receipt of the dearer wares is refused its tick, and told how much to add" {
+  tab = open_show()
+  tab.click(at_title)
+  write(tab, [
+    ("tea", "", "6"), ("butter", "", "7"), ("cheese", "", "4"), ("eggs", "", "6"),
+    ("coffee", "", "5"), ("cocoa", "", "4"), ("biscuits", "", "3"), ("peaches", "", "6"),
+    ("honey", "", "6"), ("oatmeal", "", "3"),
+  ])
+  tab.click(no_meat)
+  tab.click("Start the show")
+  expect tab.texts(css(".fault")) == [
+    "Mrs Pym can't make this up without meat or fish. Add 1s 3d to the prices, or untick the box.",
+  ]
+  expect tab.address() == "/?seed=1"
+}
+
 // That the whole label can be brought into view is measured by test/order-form.mjs.
 test "in the smallest windows, the box is reached by Tab, and ticked by Space or a tap on its label" {
   (width, height) = each((280, 480), (480, 320))
