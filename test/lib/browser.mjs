@@ -92,6 +92,8 @@ class Tab {
   async open(bill, device, motion = "reduce") {
     const query = bill.order ? `order=${encodeURIComponent(bill.order)}` : `seed=${bill}`
     const { targetId } = await this.sendToBrowser("Target.createTarget", { url: "about:blank" })
+    if (this.targetId) await this.sendToBrowser("Target.closeTarget", { targetId: this.targetId })
+    this.targetId = targetId
     const attached = await this.sendToBrowser("Target.attachToTarget", { targetId, flatten: true })
     this.session = attached.sessionId
     await this.resize(device)
