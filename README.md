@@ -42,6 +42,8 @@ It's written in Stet, whose pages are experimental, and has been tried only in C
 
 ## A visitor's own bill
 
+Nothing that a visitor wrote is lost unless they remove it, cancel or move on.
+
 **The form** stops Play. Cancel or Escape throws away what was typed or ticked, and changes nothing
 else.
 
@@ -55,6 +57,10 @@ else.
   says so.
 - An order that breaks a rule doesn't start, and each fault is explained beside its line. Nothing is
   rounded or cut short. A good order starts at the empty ring.
+- A line's ✕ removes it, unless it's the only one. A double click or tap removes just that line, and
+  does nothing else: for three quarters of a second, another press on the same spot is ignored, and
+  so is another by the keyboard. The form stays scrolled where it was, as nearly as its length allows.
+  The focus goes to the nearest ✕, or to the only line.
 - Below the lines is a tick box, **No meat or fish**, which starts unticked on a new order. If Mrs Pym
   couldn't make the order up without them, it doesn't start while that's ticked. The form says how
   much to add to the prices. That takes an order of under 5s 6d that names eight or more of the dearer
@@ -178,6 +184,8 @@ These are **only tested**:
 - The widest names and prices fit the bill, the balloon and their headlines, at six sizes.
 - The form: its total, its tick box, its explanations, cancelling, and use by keyboard and touch.
   It's measured at seven sizes, with and without a scroll bar.
+- A double press on a ✕ removes one line, and leaves the form in place with the focus in view. That's
+  tried in 42 drawn cases, by mouse, finger and keyboard.
 - An order and its tick come back the same from their address, and a bad order gets the notice.
 - Seeds 0 to 9,999 have the bills and the moves that they had before visitors could write their own.
   Unticked orders have those that they had before the box, in one order of every length and total.

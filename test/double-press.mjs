@@ -8,6 +8,9 @@ import { laptop, withTab } from "./lib/browser.mjs"
 const sizes = [[280, 480], [390, 800], [480, 320], [600, 700], [844, 390], [1280, 800], [1366, 650]]
 const wares = "tea jam hat pins wool ink soda twine nails chalk".split(" ")
 
+// At the first and the last of these, the cross is partly scrolled out of view.
+const heights = [-0.02, 0.25, 0.5, 0.75, 1.02]
+
 // The same cases are drawn on every run.
 let state = 1
 const below = limit => (state = state * 48271 % 2147483647) % limit
@@ -20,6 +23,9 @@ const hands = {
       await tab.send("Input.dispatchMouseEvent", { type, x, y, button: "left", clickCount, timestamp })
     }
   },
+
+  // If a mouse moves between its clicks, the browser doesn't count them as a pair.
+  slippingMouse: (tab, point, _, timestamp) => hands.mouse(tab, point, 1, timestamp),
 
   async finger(tab, point, _, timestamp) {
     await tab.send("Input.dispatchTouchEvent", { type: "touchStart", touchPoints: [point], timestamp })
@@ -52,9 +58,8 @@ async function pressTwice(tab, hand, selector, height) {
   }, selector, height)
   await settle(tab)
 
-  // A finger never lands twice in quite the same place.
   const [start, gap] = [Date.now(), oneOf([60, 150, 280])]
-  const slip = () => (hand === "finger" ? below(17) - 8 : 0)
+  const slip = () => (["finger", "slippingMouse"].includes(hand) ? below(13) - 6 : 0)
   await hands[hand](tab, { x, y }, 1, start / 1000)
   await sleep(gap)
   await hands[hand](tab, { x: x + slip(), y: y + slip() }, 2, (start + gap) / 1000)
@@ -121,10 +126,10 @@ await withTab(async tab => {
   })
 
   for (const size of sizes) {
-    for (const hand of ["mouse", "mouse", "finger", "finger", "keyboard", "heldKey"]) {
+    for (const hand of ["mouse", "slippingMouse", "finger", "finger", "keyboard", "heldKey"]) {
       const count = oneOf([2, 3 + below(7), 3 + below(7), 10])
       const line = oneOf([0, below(count), count - 1])
-      await attempt(checkRemoval, hand, size, count, line, below(5) / 4)
+      await attempt(checkRemoval, hand, size, count, line, oneOf(heights))
     }
   }
 

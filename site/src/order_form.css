@@ -33,11 +33,20 @@ form {
 
 .sheet-of-lines {
   min-height: 44px;
-  padding: 0.8em clamp(6px, 2.5vw, 20px) 0.4em;
+  padding: 0 clamp(6px, 2.5vw, 20px) 0.4em;
   overflow-y: auto;
+  overflow-anchor: none;
 }
 
-h2 { --type-height: min(3rem, 11svh); --type-shade: var(--gold); margin: 0; color: var(--red); }
+/* The heading starts at the very top of the sheet, since the scrolling is measured from it. */
+h2 {
+  --type-height: min(3rem, 11svh);
+  --type-shade: var(--gold);
+  margin: 0;
+  padding-top: 0.8rem;
+  color: var(--red);
+}
+
 .terms { margin: 0.4em 0; font-style: italic; text-align: center; text-wrap: balance; }
 
 ol { margin: 0 0 0.3em; padding: 0; border-top: 3px double #b5413a; list-style: none; }

@@ -8,13 +8,32 @@ import ./rules/money { in_figures }
 import ./rules/order {
   Order, OrderFault, Row, RowFault, longest_name, most_lines, most_pence, order_fault, total_so_far,
 }
-import ./scrolling { Place }
+import ./scrolling { Place, box }
 
 type Field = name | shillings | pence
+
+// A line keeps its own controls as it moves up the form. That's how Stet can tell that the second
+// half of a double click or tap has landed on another control, and drop it.
+data FormLine { key id: Int, row: Row = Row {} }
 
 // While the form is open, this is where the poster was. It can still be scrolled behind the form,
 // since taking its scroll bar away would change its width, and so its place.
 var opened_at: Place? = none
+
+// This is the press that last removed a line.
+var removal: PointerEvent? = none
+
+// Even a slow and unsteady double click is within these.
+const double_press_ms = 750.0
+const double_press_pixels = 32.0
+
+// Stet lets a second press through if it's a key's, if the mouse has slipped, or if it lands on no
+// control. Every press of a key is at the same point.
+fn repeats_removal(press: PointerEvent) -> Bool {
+  first = @removal else return false
+  slip = max((press.client_x - first.client_x).abs(), (press.client_y - first.client_y).abs())
+  press.time_stamp - first.time_stamp < double_press_ms and slip < double_press_pixels
+}
 
 fn cancel() {
   place = @opened_at.take() else return
@@ -36,15 +55,27 @@ pub view OrderButton() {
 // A stray click outside an AlertDialog doesn't close it, which would lose what was typed.
 pub view OrderDialog() {
   if @opened_at is not none {
-    <dialog.AlertDialog class="order-form" aria-label="Your order" on.close={cancel()}>
+    <dialog.AlertDialog
+      class="order-form"
+      aria-label="Your order"
+      on.close={cancel()}
+      on.mousedown={if repeats_removal(event) { event.prevent_default() }}
+    >
       <OrderForm/>
     </dialog.AlertDialog>
   }
 }
 
+fn first_lines() -> List<FormLine> {
+  rows = performance.order?.rows() else List.filled(3, Row {})
+  List.filled_by(rows.size, id => FormLine { id, row: rows[id] })
+}
+
 view OrderForm() {
-  var rows = performance.order?.rows() else List.filled(3, Row {})
+  var lines = first_lines()
+  var next_id = @lines.size
   var is_meatless = performance.order?.is_meatless else false
+  live rows = @lines.map(line => line.row)
 
   // Nobody is told off for a line that they're still writing.
   var has_tried = false
@@ -76,30 +107,39 @@ view OrderForm() {
   }
 
   fn add_line() {
-    @rows.push(Row {})
+    @lines.push(FormLine { id: @next_id })
+    @next_id += 1
     Window.focus(id_of(:name, @rows.size - 1))
     Window.scroll_into_view("line-{@rows.size - 1}")
   }
 
-  fn remove_line(at: Int) {
-    _ = @rows.remove(at)
-    Window.focus("add-line")
+  fn remove_line(at: Int, press: PointerEvent) {
+    if repeats_removal(press) { return }
+    @removal = press
+    _ = @lines.remove(at)
+    scrolled = box("#sheet").y - box("#sheet h2").y
+
+    // The only line's cross is disabled, and one of its boxes would bring up a phone's keyboard.
+    Window.focus(if @lines.size == 1 { "line-0" } else { "remove-{min(at, @lines.size - 1)}" })
+
+    // What has taken the line's place is in view, but the focus would scroll to show all of it.
+    if at < @lines.size { Window.scroll("sheet", 0, scrolled.round().to_int_clamped()) }
   }
 
   <form on.submit={start()}>
-    <div class="sheet-of-lines">
+    <div id="sheet" class="sheet-of-lines">
       <h2><WoodType text="Your order"/></h2>
       <p class="terms">
         "Up to ten lines, and 19s 11d in all. Mrs Pym will make up the difference."
       </p>
       <ol>
-        for at, _ in @rows key at {
+        for at, _ in @lines {
           <OrderLine
-            row={edit @rows[at]}
+            row={edit @lines[at].row}
             at={at}
             shows_faults={@has_tried}
             can_remove={@rows.size > 1}
-            on.remove={remove_line(at)}
+            on.remove={remove_line(at, value)}
           />
         }
       </ol>
@@ -135,10 +175,16 @@ view OrderForm() {
   </form>
 }
 
-view OrderLine(edit row: Row, at: Int, shows_faults: Bool, can_remove: Bool, on.remove) {
+view OrderLine(
+  edit row: Row,
+  at: Int,
+  shows_faults: Bool,
+  can_remove: Bool,
+  on.remove: PointerEvent,
+) {
   live faults = if shows_faults { @row.faults() } else { [] }
 
-  <li id="line-{at}">
+  <li id="line-{at}" tabindex="-1">
     <span class="line-number" aria-hidden="true">"{at + 1}"</span>
     <Blank text={edit @row.name} field={:name} at={at} faults={@faults}/>
     <label>
@@ -148,11 +194,12 @@ view OrderLine(edit row: Row, at: Int, shows_faults: Bool, can_remove: Bool, on.
       <Blank text={edit @row.pence} field={:pence} at={at} faults={@faults}/>"d"
     </label>
     <button
+      id="remove-{at}"
       type="button"
       class="ghost remove"
       aria-label="Remove line {at + 1}"
       disabled={not can_remove}
-      on.click={on.remove()}
+      on.click={on.remove(event)}
     >
       <Icon name={icons.x}/>
     </button>

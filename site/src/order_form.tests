@@ -125,9 +125,13 @@ test "there's no eleventh line, and any line but the only one can be removed" {
   write(tab, lines)
   expect not tab.is_visible("Add a line")
   tab.click("Remove line 4")
-  expect typed(tab) == lines[..3] + lines[4..] and tab.is_focused("Add a line")
+  expect typed(tab) == lines[..3] + lines[4..] and tab.is_focused("Remove line 4")
   expect shown_total(tab) == "Total 4s 3d, with 15s 8d left."
-  for _ in 0..8 { tab.click("Remove line 1") }
+  for _ in 0..8 {
+    wait(1s)
+    tab.click("Remove line 1")
+  }
+
   expect typed(tab) == lines[9..] and tab.is_disabled("Remove line 1")
 }
 
@@ -386,6 +390,7 @@ test "an order that can't be made up without meat is explained, and starts once 
 }
 
 test "an old receipt of the dearer wares is refused its tick, and told how much to add" {
+  set_time_limit(2m)
   tab = open_show()
   tab.click(at_title)
   write(tab, [

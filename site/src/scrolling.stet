@@ -58,4 +58,4 @@ pub fn return_to(earlier: Place) {
   go_to(earlier.fraction() * place().end)
 }
 
-fn box(selector: Str) -> Rect { page.rect(selector) else panic("the poster has been drawn") }
+pub fn box(selector: Str) -> Rect { page.rect(selector) else panic("the poster has been drawn") }
