@@ -107,6 +107,25 @@ test "the ring, the bill and the headline all fit the window, and none covers an
   }
 }
 
+test "the next placard is clear of the soap's and the pickles' price and boast" {
+  set_time_limit(2m)
+  soap = ("Uncatchable soap", "elevenpence", "The great escapologist. No hand can hold it.")
+  pickles = ("Astonishing pickles", "elevenpence", "Have held their breath since last September.")
+  (seed, (title, price, boast), width, height) = each(
+    (17, soap, 844, 390),
+    (17, soap, 932, 380),
+    (17, soap, 1920, 950),
+    (77, pickles, 1440, 520),
+    (77, pickles, 844, 340),
+  )
+  tab = open_show(seed: seed)
+  tab.resize(width, height)
+  act = ".act:has([aria-label='{title}'])"
+  expect tab.texts(css("{act} :is(.price, .boast)")) == [price, boast]
+  placard = tab.bounding_box(css("{act} + .act .feat"))
+  for part in tab.bounding_boxes(css("{act} .headline > *")) { expect not part.overlaps(placard) }
+}
+
 test "a narrow window doesn't scroll sideways, at the title, in the show or at the encore" {
   tab = open_show(seed: 9963)
   tab.resize(280, 653)
