@@ -33,6 +33,8 @@ It's written in Stet, whose pages are experimental, and has been tried only in C
   and the bill are wholly in view, and no button, headline or stamp covers a coin or a figure.
   That goes for a visitor's bill too, and the order form fits the window and scrolls within it.
   Smaller windows keep working, but may be hard to read.
+- In those windows no headline or placard lies over another, on a seed's bill or a visitor's. One
+  whose act is short is set smaller, and keeps all of its words.
 - Where the whole bill won't fit, it folds to its last two lines, and appears whole at the foot of
   the poster. A line that's folded away leaves no ink, and those that are shown keep their tails.
   A bill of more than 19 lines, which only a visitor's can be, folds in any window under 650 px high.
@@ -178,6 +180,8 @@ These are **only tested**:
 - Nobody jumps, within a scene or between two. In seeds 0 to 9,999, which include all that the page
   draws for itself, each scene ends with every coin on stage and apart, and no two bills are the same.
 - The grocer and the headlines give the right prices, and each headline arrives with its ware.
+- No headline runs into another. That's measured for seeds 1 to 40 and five orders with the shortest
+  acts, each in five wide windows and a share of 93 others.
 - The size of the bill's writing, what's in view, what's covered and the page's width. They're
   measured at the end of a 19-line show, a 27-line one and one with the widest name, at 93 sizes of
   window, with and without a scroll bar.

@@ -7,20 +7,25 @@
 .act:first-child { height: calc(var(--length) + var(--cue)); padding-top: 24svh; }
 .act:last-child { height: calc(var(--length) + 100svh - var(--cue)); }
 
+/* A headline has to fit its act, or the next would lie over it. Where the act is short, the wood
+   type and the medallion give way, since they're all that can shrink. */
 .headline {
   position: sticky;
   top: calc(50svh - 12em);
-  display: grid;
-  grid-template-columns: minmax(0, 1fr);
-  justify-items: center;
+  display: flex;
+  flex-direction: column;
+  align-items: center;
   gap: 0.6em;
+  max-height: calc(100% - 1.2em);
   margin-bottom: 1.2em;
   padding-block: 1em 0;
   text-align: center;
 }
 
-/* A visitor's penny lines are soon over, and each headline has to fit its stretch of the poster. */
-.to-order:not(.feat) { font-size: min(1em, var(--length) / 31); }
+h2, h2 span, h2 :global(.wood-type), .medallion { min-height: 0; }
+
+/* In the shortest acts the small print shrinks a little too, to leave them some room. */
+.act + .act .headline { font-size: min(1em, var(--length) / 24); }
 
 .headline::before {
   content: "★ ★ ★" / "";
@@ -30,10 +35,10 @@
 
 .billing { font-size: 0.85em; }
 
+h2, h2 span { display: flex; flex-direction: column; }
+
 h2 {
   --type-height: 6.4em;
-  display: grid;
-  grid-template-columns: minmax(0, 1fr);
   gap: 0.3em;
   width: 100%;
   margin: 0;

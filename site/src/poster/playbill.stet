@@ -9,11 +9,7 @@ import ./headlines { headlines }
 pub view Playbill(bill: Bill, scenes: [Scene]) {
   for at, headline in headlines(bill, scenes) key at {
     <section class="act" style.--length="{headline.length}svh">
-      <div
-        class="headline"
-        class.feat={headline.purchase is none}
-        class.to-order={bill.own_lines > 0}
-      >
+      <div class="headline" class.feat={headline.purchase is none}>
         <p class="billing">{headline.lead_in}</p>
         <h2 aria-label={headline.big_words.join(" ")}>
           for words in headline.big_words { <span><WoodType text={words}/></span> }
