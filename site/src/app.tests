@@ -126,6 +126,23 @@ test "the next placard is clear of the soap's and the pickles' price and boast" 
   for part in tab.bounding_boxes(css("{act} .headline > *")) { expect not part.overlaps(placard) }
 }
 
+test "Play is in reach, and covers no figure, all the way down the bill at the foot of the poster" {
+  set_time_limit(2m)
+  tab = open_show()
+  tab.set_reduced_motion(true)
+  tab.resize(480, 320)
+  scroll(tab, tab.bounding_box(css(".receipt")).y - 320.0)
+  for _ in 0..30 {
+    scroll(tab, 30.0, pause: 200ms)
+    play = tab.bounding_box("Play")
+    figures = tab.bounding_boxes(css(".receipt [role=group] .handwriting"))
+    expect figures.size == 16 * 2 + 3 and not figures.any(figure => figure.overlaps(play))
+    expect play.y >= 0.0 and play.y + play.height <= 320.0
+  }
+
+  expect tab.bounding_box(css(".receipt .total")).y < 200.0
+}
+
 test "a narrow window doesn't scroll sideways, at the title, in the show or at the encore" {
   tab = open_show(seed: 9963)
   tab.resize(280, 653)
