@@ -63,6 +63,11 @@ function hardToRead() {
     const isOnCurtain = button.right <= board.left && button.bottom <= balloon.top
     expect(isOnCurtain || !overlaps(button, ring), "a button covers the ring")
     expect(!overlaps(button, bill), "a button covers the bill")
+    expect(isInView(button), "a button is out of reach")
+
+    // The bill at the foot travels the height of the window, so it has to pass beside a button.
+    const isCovered = boxes(".receipt .paper").some(receipt => isInLine(button, receipt))
+    expect(!isCovered, "a button covers the bill at the foot")
   }
 
   // Every headline travels the height of the window, so it has to pass beside them or behind.
