@@ -36,7 +36,8 @@ It's written in Stet, whose pages are experimental, and has been tried only in C
 - In those windows no headline or placard lies over another, on a seed's bill or a visitor's. One
   whose act is short is set smaller, and keeps all of its words.
 - Where the whole bill won't fit, it folds to its last two lines, and appears whole at the foot of
-  the poster. A line that's folded away leaves no ink, and those that are shown keep their tails.
+  the poster. There it passes beside Play, which covers none of it wherever scrolling stops.
+  A line that's folded away leaves no ink, and those that are shown keep their tails.
   A bill of more than 19 lines, which only a visitor's can be, folds in any window under 650 px high.
 - No window that's at least 280 px wide scrolls sideways.
 - The spotlight darkens the ring, but not the speech balloons or the board.

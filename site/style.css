@@ -15,6 +15,20 @@
   --border-width: clamp(8px, 1.8vw, 30px);
   /* Nothing on the bill is under 10px. The extra is because a drawing's size is rounded down. */
   --least-writing: 10.1px;
+  /* Play stays in its corner while the title and the encore scroll by. It needs a lane this wide at
+     one side of them, besides their padding of 4vw. */
+  --play-width: 7.03rem;
+  --left-lane: 0px;
+  --right-lane: calc(var(--play-width) + 18px - 4vw);
+}
+
+/* autoplay.css has the same query, to put Play in the other corner. */
+@media (orientation: portrait), (max-width: 600px) and (min-height: 480px) {
+  :root {
+    --play-width: 44px;
+    --left-lane: calc(var(--play-width) + 10px - 4vw);
+    --right-lane: 0px;
+  }
 }
 
 /* These windows are too small for that, so the bill shrinks with the rest of the poster. */

@@ -1,16 +1,16 @@
-button {
+button.ticket {
   position: fixed;
   right: calc(var(--border-width) + 14px);
   bottom: 12px;
   z-index: 2;
-  min-width: 7.4em;
+  width: var(--play-width);
+  padding-inline: 0;
 }
 
 @media (orientation: portrait), (max-width: 600px) and (min-height: 480px) {
   button.ticket {
     inset: 14px auto auto calc(var(--border-width) + 8px);
     gap: 0;
-    min-width: 44px;
     padding: 0;
     border-radius: 50%;
   }

@@ -1,4 +1,5 @@
 .encore {
+  container-type: inline-size;
   display: grid;
   grid-template-columns: minmax(0, 1fr);
   justify-items: center;
@@ -22,8 +23,16 @@ h2 {
 
 .row { justify-content: center; gap: 1rem; }
 
-/* On a small screen, this is the first sight of the bill unfolded. */
-.receipt { display: none; width: min(16em, 100%); font-size: min(1.05rem, 5.25vw); }
+/* On a small screen, this is the first sight of the bill unfolded. It's centred unless that would
+   take it under Play. It hangs askew, so the longest leans out by 0.6em. */
+.receipt {
+  --spare: calc(100% - 16em);
+  display: none;
+  justify-self: start;
+  width: 16em;
+  margin-left: clamp(var(--left-lane) + 0.6em, var(--spare) / 2, var(--spare) - var(--right-lane) - 0.6em);
+  font-size: min(1.05rem, (100cqw - var(--left-lane) - var(--right-lane)) / 17.2);
+}
 
 @media (orientation: portrait), (max-width: 600px), (max-height: 520px) {
   .receipt { display: block; }
