@@ -108,6 +108,11 @@ class Tab {
     return this.send("Emulation.setDeviceMetricsOverride", device)
   }
 
+  // This is the browser's own setting, which is 16 px unless the visitor has changed it.
+  setFontSize(standard) {
+    return this.send("Page.setFontSizes", { fontSizes: { standard } })
+  }
+
   setMotion(value) {
     const features = [{ name: "prefers-reduced-motion", value }]
     return this.send("Emulation.setEmulatedMedia", { features })
