@@ -87,10 +87,11 @@ function hardToRead() {
 }
 
 // Each of `bills` has a seed or an order, its number of lines, and the sizes to try it at.
-export async function checkWindows(tab, bills) {
+export async function checkWindows(tab, bills, font = 16) {
   const found = []
   for (const [bill, lines, sizes] of bills) {
     await tab.open(bill, laptop, "no-preference")
+    await tab.setFontSize(font)
     assert.equal((await tab.find(".price", "*")).length, lines)
     await tab.addStyles(".stamp { animation-play-state: paused !important }")
 
