@@ -39,7 +39,9 @@ It's written in Stet, whose pages are experimental, and has been tried only in C
   the poster. There it passes beside Play, which covers none of it wherever scrolling stops.
   A line that's folded away leaves no ink, and those that are shown keep their tails.
   A bill of more than 19 lines, which only a visitor's can be, folds in any window under 650 px high.
-- No window that's at least 280 px wide scrolls sideways.
+- With a browser font of 16 to 24 px, no window that's at least 280 px wide scrolls sideways, and
+  every button is whole and clear of the others. The title's and the encore's pass beside Play. A
+  button's words grow with the font only as far as there's room.
 - The spotlight darkens the ring, but not the speech balloons or the board.
 - The face of all wood type on a gold placard has a contrast of at least 3 to 1 with the gold.
 
@@ -186,6 +188,9 @@ These are **only tested**:
 - The size of the bill's writing, what's in view, what's covered and the page's width. They're
   measured at the end of a 19-line show, a 27-line one and one with the widest name, at 93 sizes of
   window, with and without a scroll bar.
+- With a larger browser font, the page's width and every button are measured at 14 sizes with 16, 20
+  and 24 px, and at the 93 with 17 to 24 px in turn. The ring and the bill are measured with 24 px
+  at 13 sizes.
 - The widest names and prices fit the bill, the balloon and their headlines, at six sizes.
 - The form: its total, its tick box, its explanations, cancelling, and use by keyboard and touch.
   It's measured at seven sizes, with and without a scroll bar.

@@ -15,11 +15,14 @@
   --border-width: clamp(8px, 1.8vw, 30px);
   /* Nothing on the bill is under 10px. The extra is because a drawing's size is rounded down. */
   --least-writing: 10.1px;
-  /* Play stays in its corner while the title and the encore scroll by. It needs a lane this wide at
-     one side of them, besides their padding of 4vw. */
-  --play-width: 7.03rem;
+  /* Play grows with the browser's font only as far as there's room beside the ring. */
+  --play-font: min(0.95rem, max(15.2px, 3vw));
+  --play-width: calc(7.4 * var(--play-font));
+  /* It stays in its corner while the title and the encore scroll by. So it needs a lane at one side
+     of them, besides their padding of 4vw. */
   --left-lane: 0px;
   --right-lane: calc(var(--play-width) + 18px - 4vw);
+  --clear-width: calc(100cqw - var(--left-lane) - var(--right-lane));
 }
 
 /* autoplay.css has the same query, to put Play in the other corner. */
@@ -59,11 +62,21 @@ p { margin: 0; }
 }
 
 .sunburst {
+  container-type: inline-size;
   border-block: 8px double var(--gold);
   background-image:
     radial-gradient(ellipse at 50% 60%, #f2703844, transparent 45%, #3a050b99),
     repeating-conic-gradient(from 3deg at 50% 62%, transparent 0 6deg, #6d0a1255 6.1deg 11.9deg, transparent 12deg);
 }
+
+/* What this holds is centred, unless that would take it into Play's lane. */
+.clear-of-play {
+  display: grid;
+  grid-template-columns: minmax(var(--left-lane), 1fr) minmax(0, auto) minmax(var(--right-lane), 1fr);
+  width: 100%;
+}
+
+.clear-of-play > * { grid-column: 2; }
 
 /* This is the small print between the lines of wood type. */
 .billing {
@@ -84,10 +97,13 @@ p { margin: 0; }
   color: var(--ink);
   background: var(--gold);
   box-shadow: 3px 3px 0 var(--ink);
-  font-size: 0.95rem;
+  /* Its words may wrap, and the longest then needs 9em. */
+  font-size: min(var(--ticket-font, 0.95rem), var(--clear-width) / 9);
   font-weight: 700;
+  line-height: 1.15;
   letter-spacing: 0.08em;
   text-transform: uppercase;
+  white-space: normal;
 }
 
 .ticket:hover { background: var(--cream); }

@@ -4,14 +4,14 @@ button.ticket {
   bottom: 12px;
   z-index: 2;
   width: var(--play-width);
-  padding-inline: 0;
+  padding: 0;
+  font-size: var(--play-font);
 }
 
 @media (orientation: portrait), (max-width: 600px) and (min-height: 480px) {
   button.ticket {
     inset: 14px auto auto calc(var(--border-width) + 8px);
     gap: 0;
-    padding: 0;
     border-radius: 50%;
   }
 

@@ -100,7 +100,7 @@ form > p { padding: 0.3em 0.5em 0; line-height: 1.25; text-align: center; }
   padding: 0.5em 0.4em 0.7em;
 }
 
-.buttons .ticket { flex: 0 1 auto; padding: 0.2em 0.6em; white-space: normal; }
+.buttons .ticket { flex: 0 1 auto; padding: 0.2em 0.6em; font-size: min(0.95rem, 6.5vw); }
 .buttons .ticket:last-child:not(:hover) { background: #fffaea; }
 .buttons .ticket:focus-visible { outline-color: var(--teal); }
 

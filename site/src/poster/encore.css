@@ -1,10 +1,9 @@
 .encore {
-  container-type: inline-size;
   display: grid;
   grid-template-columns: minmax(0, 1fr);
   justify-items: center;
   gap: 1.4rem;
-  padding: 4rem 4vw 5rem;
+  padding: 64px 4vw 80px;
   text-align: center;
 }
 
@@ -21,7 +20,14 @@ h2 {
   text-wrap: balance;
 }
 
-.row { justify-content: center; gap: 1rem; }
+/* The buttons wrap soon enough to stay centred, as long as the widest has room. */
+.row {
+  justify-content: center;
+  gap: 16px;
+  max-width: max(15.5rem, 2 * var(--clear-width) - 100cqw);
+}
+
+.row :global(.ticket) { flex: 0 1 auto; }
 
 /* On a small screen, this is the first sight of the bill unfolded. It's centred unless that would
    take it under Play. It hangs askew, so the longest leans out by 0.6em. */
@@ -31,7 +37,7 @@ h2 {
   justify-self: start;
   width: 16em;
   margin-left: clamp(var(--left-lane) + 0.6em, var(--spare) / 2, var(--spare) - var(--right-lane) - 0.6em);
-  font-size: min(1.05rem, (100cqw - var(--left-lane) - var(--right-lane)) / 17.2);
+  font-size: min(1.05rem, var(--clear-width) / 17.2);
 }
 
 @media (orientation: portrait), (max-width: 600px), (max-height: 520px) {

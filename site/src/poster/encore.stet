@@ -20,26 +20,28 @@ pub view Encore() {
       }
       "and has never once remembered the matches in time."
     </p>
-    <div class="row">
-      <button
-        class="ticket"
-        on.click={
-          autoplay.stop()
-          performance.take_another_bill()
-        }
-      >
-        "Another bill"
-      </button>
-      <button
-        class="ticket"
-        on.click={
-          autoplay.stop()
-          performance.rewind()
-        }
-      >
-        "The same again"
-      </button>
-      <OrderButton/>
+    <div class="clear-of-play">
+      <div class="row">
+        <button
+          class="ticket"
+          on.click={
+            autoplay.stop()
+            performance.take_another_bill()
+          }
+        >
+          "Another bill"
+        </button>
+        <button
+          class="ticket"
+          on.click={
+            autoplay.stop()
+            performance.rewind()
+          }
+        >
+          "The same again"
+        </button>
+        <OrderButton/>
+      </div>
     </div>
     <p class="billing">"No pennies were dropped in the making of this sum"</p>
   </footer>

@@ -34,16 +34,18 @@ h1 span { display: block; }
   text-wrap: balance;
 }
 
-/* The buttons share one row in any window, so that neither is pushed off the first screen. */
-.row { flex-wrap: nowrap; justify-content: center; gap: min(1rem, 3vw); max-width: 100%; }
+/* The buttons wrap their words to share one row, so that neither is pushed off the first screen.
+   They take a row each only if their longest words won't fit side by side. */
+.row { justify-content: center; gap: min(1rem, 3vw); }
 
 .row :global(.ticket) {
-  flex: 0 1 auto;
-  padding-block: 0.2em;
-  font-size: clamp(0.65rem, 2.9vw, 0.95rem);
-  line-height: 1.15;
-  white-space: normal;
+  --ticket-font: clamp(0.65rem, 2.9vw, 0.95rem);
+  flex: 1 1 min-content;
+  max-width: max-content;
+  padding: 0.2em min(1.1em, 2vw);
 }
+
+.row :global(.ticket:last-child) { flex-grow: 2; }
 
 .apology {
   padding: 0.4em 1em;
@@ -90,12 +92,7 @@ h1 span { display: block; }
   .high-wire { width: 112%; margin-block: 1svh; }
 }
 
-/* These keep clear of the Play button, in whichever corner autoplay.css has it. */
-@media (max-width: 900px) {
-  .row { margin-right: 7rem; }
-}
-
+/* The notice keeps clear of the Play button, when autoplay.css has that at the top. */
 @media (orientation: portrait), (max-width: 600px) and (min-height: 480px) {
-  .row { margin-right: 0; }
   .apology { margin-left: 46px; padding-inline: 0.5em; }
 }

@@ -20,11 +20,13 @@ pub view Masthead() {
     <HighWire/>
     <p class="billing promise">"Addition, performed without a net"</p>
     <p class="rates">"Twelve pence (d) make a shilling (s). Twenty shillings make a pound (£)."</p>
-    <div class="row">
-      <button class="ticket" on.click={performance.rewind()}>
-        <Icon name={icons.arrow_down}/>"Scroll to begin"
-      </button>
-      <OrderButton/>
+    <div class="clear-of-play">
+      <div class="row">
+        <button class="ticket" on.click={performance.rewind()}>
+          <Icon name={icons.arrow_down}/>"Scroll to begin"
+        </button>
+        <OrderButton/>
+      </div>
     </div>
   </header>
 }
