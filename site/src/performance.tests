@@ -443,3 +443,22 @@ test "a bad order keeps its tick, and one that needs meat is never performed wit
     tab.reload()
   }
 }
+
+test "an unreadable order with a plain ampersand stays whole in the address, and can be mended" {
+  set_time_limit(2m)
+  typed = "/?order=goose.2.6_boots%20&%20laces.9.9_hat.1.0&meat=no"
+  tab = open_tab(typed)
+  tab.set_frame_rate(10)
+  number = tab.address().strip_prefix("{typed}&seed=") else "missing from {tab.address()}"
+  prices = tab.texts(css(".price"))
+  for _ in 0..2 {
+    expect tab.texts(css(".bill .serial")) == ["No. {number}"]
+      and tab.texts(css(".price")) == prices
+    expect tab.has_text(css(".masthead [role=alert]"), "couldn't be read")
+    tab.reload()
+  }
+
+  tab.visit(tab.address().replace("%20&%20", "%20%26%20"))
+  expect tab.count(role(:alert)) == 0
+  expect finished_bill(tab)[..3] == ["goose | 2 | 6", "boots & laces | 9 | 9", "hat | 1 | -"]
+}
