@@ -462,3 +462,43 @@ test "an unreadable order with a plain ampersand stays whole in the address, and
   expect tab.count(role(:alert)) == 0
   expect finished_bill(tab)[..3] == ["goose | 2 | 6", "boots & laces | 9 | 9", "hat | 1 | -"]
 }
+
+// These are as a browser sends them, and most mean something in an address.
+const scraps: List<Text> = [
+  "&", "&", "#", "=", "?", "+", "%", "%20", "%26", "%zz", "%E9", "%C3%A9", "/", "\\", ";", "_", ".",
+  "tea.1.0", "meat=no", "meat=yes", "order=", "seeds", "Boots",
+]
+
+// Opens a query, and expects the address to have `kept` and the bill's seed, even after a reload.
+fn expect_whole_with_seed(query: Str, kept: Str) {
+  tab = open_tab("/?{query}")
+  (address, numbers) = (tab.address(), tab.texts(css(".bill .serial")))
+  added = numbers[0].replace("No. ", "seed=")
+  without_seed = address.replace("?{added}&", "?").replace("&{added}", "")
+  expect without_seed.replace("%5C", "\\") == "/?{kept}" and address != without_seed
+  tab.reload()
+  expect tab.address() == address and tab.texts(css(".bill .serial")) == numbers
+  expect tab.count(role(:alert)) == 1
+  tab.close()
+}
+
+test "whatever an unreadable order has in it, the address keeps it all and gains a seed" (
+  picks: List<u8>,
+) {
+  set_time_limit(2m)
+  query = "order=hat.20.{picks.map(pick => scraps[pick % scraps.size]).join("")}x"
+  expect_whole_with_seed(query, query)
+}
+
+test "an unreadable seed gives way to a good one, and the order beside it is kept" {
+  set_time_limit(2m)
+  expect_whole_with_seed(
+    each(
+      "seed=tea&order=a&b.1.0",
+      "order=a&b.1.0&seed=",
+      "order=a&b.1.0&seed=tea&seed=7",
+      "order=a&b.1.0&%73eed",
+    ),
+    "order=a&b.1.0",
+  )
+}
