@@ -91,7 +91,9 @@ line is `name.shillings.pence`, lines are joined by `_`, and the whole is percen
 by the form's rules.
 
 - A good order outranks a seed. With an unreadable or forbidden one, the page shows the seed's bill,
-  and says so at the title. That order stays in the address, where it can be mended.
+  and says so at the title. That order stays in the address, where it can be mended. So does all
+  else that was typed there, even after a plain `&` or `#`. Only a seed is added, in place of any
+  that's unreadable, and a backslash becomes `%5C`.
 - A ticked box is `&meat=no`, after the order. Any other value, or none, means unticked, and brings no
   notice. A seed's bill ignores it. The tick stays in the address with any order that's unreadable
   or forbidden.
@@ -196,7 +198,8 @@ These are **only tested**:
   It's measured at seven sizes, with and without a scroll bar.
 - A double press on a ✕ removes one line, and leaves the form in place with the focus in view. That's
   tried in 42 drawn cases, by mouse, finger and keyboard.
-- An order and its tick come back the same from their address, and a bad order gets the notice.
+- An order and its tick come back the same from their address, and a bad order gets the notice and
+  stays whole in the address.
 - Seeds 0 to 9,999 have the bills and the moves that they had before visitors could write their own.
   Unticked orders have those that they had before the box, in one order of every length and total.
 - The spotlight, the fold and the faces of the wood type, from photographs of seed 77.
@@ -209,7 +212,8 @@ frame has called no more lines than its bill has. The alphabets panic at a chara
 
 Everything in the ring is a function of the bill and one number, the playhead. In site/src:
 
-- rules/ has the order, the bill, the company, the scenes and the timeline, with all of the claims.
+- rules/ has the order, its address, the bill, the company, the scenes and the timeline, with all of
+  the claims.
 - ring/ has the choreography, the costumes and the scenery.
 - poster/ has the title, the headlines and the encore, and paper.stet has the handwritten bill.
 - order_form.stet is the form on which a visitor writes their own.

@@ -1,5 +1,6 @@
 // The page's state, which is the seed or the order in its address, and how far the show has got.
 import router
+import ./rules/address { with_seed }
 import ./rules/bill { Bill }
 import ./rules/order { Order }
 import ./rules/show { scenes_of }
@@ -57,17 +58,13 @@ pub fn rewind() {
 }
 
 // With the seed in the address, a reload or a link shows the same bill. An unreadable order is left
-// there with its tick, so that its notice stays up.
+// there, so that its notice stays up and it can be mended.
 task show_seed_in_address {
   run while @given_seed is none and @order is none
 
-  if router.query("order") is some(text) {
+  if @is_order_unreadable {
     router.replace(
-      if @is_ticked {
-        "?order={text}&meat=no&seed={@spare_seed}"
-      } else {
-        "?order={text}&seed={@spare_seed}"
-      }
+      safe_href(with_seed(router.url, @spare_seed)) else panic("a query is a safe link")
     )
   } else {
     router.replace("?seed={@spare_seed}")

@@ -3,6 +3,7 @@ import ./helpers {
   distance_to, finished_bill, head_count, meat_in, open_order, open_show, scoreboard, scroll,
   scroll_through, scroll_to, writing_in,
 }
+import ./rules/address { scraps }
 import ./rules/show { Move, Scene }
 
 with test_tabs
@@ -463,12 +464,6 @@ test "an unreadable order with a plain ampersand stays whole in the address, and
   expect finished_bill(tab)[..3] == ["goose | 2 | 6", "boots & laces | 9 | 9", "hat | 1 | -"]
 }
 
-// These are as a browser sends them, and most mean something in an address.
-const scraps: List<Text> = [
-  "&", "&", "#", "=", "?", "+", "%", "%20", "%26", "%zz", "%E9", "%C3%A9", "/", "\\", ";", "_", ".",
-  "tea.1.0", "meat=no", "meat=yes", "order=", "seeds", "Boots",
-]
-
 // Opens a query, and expects the address to have `kept` and the bill's seed, even after a reload.
 fn expect_whole_with_seed(query: Str, kept: Str) {
   tab = open_tab("/?{query}")
@@ -482,11 +477,11 @@ fn expect_whole_with_seed(query: Str, kept: Str) {
   tab.close()
 }
 
-test "whatever an unreadable order has in it, the address keeps it all and gains a seed" (
-  picks: List<u8>,
-) {
+// rules/address.tests draws many more, without a browser.
+test "whatever an unreadable order has in it, the address keeps it all and gains a seed" {
   set_time_limit(2m)
-  query = "order=hat.20.{picks.map(pick => scraps[pick % scraps.size]).join("")}x"
+  odd = scraps.filter(scrap => scrap != "#").join("")
+  query = each("order=hat.20.&x", "order={odd}", "order={odd}#{odd}#x", "a=b&order=&%20co.1.0")
   expect_whole_with_seed(query, query)
 }
 
