@@ -1,5 +1,7 @@
 # Reviews
 
+The five bugs below have since been fixed, and the owner's answers are rules in README.md.
+
 ## 2027-01-08, of c8264a0
 
 I found two small bugs, and no wrong sum. All of it was tried on the released page, in Chromium.

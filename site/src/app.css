@@ -62,7 +62,7 @@
 }
 
 /* In an upright or small squarish window, the ring and the bill are stacked, and the playbill slides
-   up behind them. autoplay.css and playbill.css have the same query. */
+   up behind them. style.css, autoplay.css and playbill.css have the same query. */
 @media (orientation: portrait), (max-width: 600px) and (min-height: 480px) {
   #show {
     --ring-width: min(89vw, 45svh, 62svh - 8.8 * var(--least-writing), 100% - 8px);

@@ -80,7 +80,9 @@ label input { width: 44px; text-align: center; }
 input[aria-invalid="true"] { border: 2px solid var(--red); }
 
 .ghost { height: 44px; color: var(--teal); font-size: 1em; font-weight: 700; }
-.remove { width: 44px; padding: 0; }
+
+/* A double tap on a cross mustn't zoom in. */
+.remove { width: 44px; padding: 0; touch-action: manipulation; }
 
 /* The tick box is small, so as not to be taken for a price, but its whole label can be tapped. */
 .no-meat { width: fit-content; min-height: 44px; gap: 0.5em; padding-inline: 0.5em; font-weight: 700; }
