@@ -33,6 +33,9 @@ It's written in Stet, whose pages are experimental, and has been tried only in C
   and the bill are wholly in view, and no button, headline or stamp covers a coin or a figure.
   That goes for a visitor's bill too, and the order form fits the window and scrolls within it.
   Smaller windows keep working, but may be hard to read.
+- Play stays in its corner. So as the ring slides into or out of the window, Play crosses its bill,
+  over the blank total's dashes on the way in or the names on the way out. It can also lie over the
+  title's and the encore's prose.
 - In those windows no headline or placard lies over another, on a seed's bill or a visitor's. One
   whose act is short is set smaller, and keeps all of its words.
 - Where the whole bill won't fit, it folds to its last two lines, and appears whole at the foot of
