@@ -95,7 +95,7 @@ test "the ring, the bill and the headline all fit the window, and none covers an
   // No bill can be longer than this one, with 19 lines.
   tab = open_show(seed: 19_458)
   tab.resize(width, height)
-  scroll_to(tab, :remember, 18, seed: 19_458)
+  scroll_to(tab, :remember, 18)
   expect not tab.bounding_box("Play").overlaps(tab.bounding_box(css(".bill .paper")))
   expect not tab.overflows_horizontally(css("html"))
   parts = [css(".stage"), css(".bill .paper"), css(".headline", showing: "the most striking")]

@@ -1,37 +1,50 @@
-import test_tabs { BrowserTab, css, open_tab, wait }
+import test_tabs { BrowserTab, css, open_blank_tab, open_tab, wait }
 import ./rules/bill { Bill }
 import ./rules/order { Order }
 import ./rules/show { Move, Scene, scenes_of }
 import ./rules/timeline
 
-// Most tests watch seed 1, whose first prices are 2s 10d, 1s 8d and 9d, and which has 16 lines.
-pub fn open_show(seed: Int = 1) -> BrowserTab {
-  tab = open_tab("/?seed={seed}")
+pub const goose = "goose.12.6_plum pudding.3.9_1 lb tea.2.8"
+
+pub fn open_page(address: Str, browser: Str = "tab") -> BrowserTab {
+  tab = open_tab(address, browser: browser)
   tab.set_frame_rate(10)
   tab
 }
 
-// Opens an order that's in its form for the address, and returns its scenes too.
-pub fn open_order(text: Str, is_meatless: Bool = false) -> (BrowserTab, List<Scene>) {
+// Most tests watch seed 1, whose first prices are 2s 10d, 1s 8d and 9d, and which has 16 lines.
+pub fn open_show(seed: Int = 1) -> BrowserTab { open_page("/?seed={seed}") }
+
+// Opens a good order that's in its form for the address.
+pub fn open_order(text: Str, is_meatless: Bool = false) -> BrowserTab {
   tick = if is_meatless { "&meat=no" } else { "" }
-  tab = open_tab("/?order={text.percent_encode()}{tick}")
-  tab.set_frame_rate(10)
-  order = Order.decode(text)?.with_tick(is_meatless) else panic("that order is refused")
-  (tab, scenes_of(Bill.for_order(order)))
+  tab = open_page("/?order={text.percent_encode()}{tick}")
+  expect tab.texts(css(".bill .serial")) == ["To order"]
+  tab
+}
+
+pub fn open_on_touch_screen(address: Str, width: Int, height: Int) -> BrowserTab {
+  tab = open_blank_tab()
+  tab.add_touch_screen()
+  tab.resize(width, height)
+  tab.visit(address)
+  tab
+}
+
+// Returns the scenes that the tab's address calls for. It doesn't ask the page, which may be wrong.
+pub fn scenes_in(tab: BrowserTab) -> List<Scene> {
+  address = tab.address()
+  if address.strip_prefix("/?seed=")?.to_int() is some(seed) { return scenes_of(Bill(seed)) }
+
+  (text, tick) = (address.strip_prefix("/?order=") else panic("that's no bill")).cut('&')
+  order =
+    Order.decode(text.percent_decode() else panic("that's not text"))?.with_tick(tick == "meat=no")
+  scenes_of(Bill.for_order(order else panic("that order is refused")))
 }
 
 // Scrolls to the first scene with this move and this many lines priced, and lets the ring catch up.
-pub fn scroll_to(tab: BrowserTab, move: Move, priced: Int, progress: F64 = 0.5, seed: Int = 1) {
-  scroll_through(tab, scenes_of(Bill(seed)), move, priced, progress: progress)
-}
-
-pub fn scroll_through(
-  tab: BrowserTab,
-  scenes: [Scene],
-  move: Move,
-  priced: Int,
-  progress: F64 = 0.5,
-) {
+pub fn scroll_to(tab: BrowserTab, move: Move, priced: Int, progress: F64 = 0.5) {
+  scenes = scenes_in(tab)
   at = scenes.find_where(scene => scene.move == move and scene.priced == priced)
     else panic("no such scene")
   scroll(tab, distance_to(tab, scenes, at, progress))

@@ -1,11 +1,12 @@
-import test_tabs { BrowserTab, css, open_blank_tab, open_tab, role, wait }
-import ./helpers { finished_bill, head_count, meat_in, open_order, open_show, scroll }
+import test_tabs { BrowserTab, css, open_tab, role, wait }
+import ./helpers {
+  finished_bill, goose, head_count, meat_in, open_on_touch_screen, open_order, open_show, scroll,
+}
 
 with test_tabs
 
 const at_title = css(".masthead button:last-child")
 const at_encore = css(".encore button:last-child")
-const goose = "goose.12.6_plum pudding.3.9_1 lb tea.2.8"
 const no_meat = "No meat or fish"
 const apples = "apples.1.6_lentils.0.9"
 
@@ -167,10 +168,7 @@ test "a double click on the tea's cross removes only the tea" {
 }
 
 test "a double tap removes only the goose, and a tap a second later removes the pudding" {
-  tab = open_blank_tab()
-  tab.add_touch_screen()
-  tab.resize(844, 390)
-  tab.visit("/?order=goose.12.6_pudding.3.9_tea.2.8")
+  tab = open_on_touch_screen("/?order=goose.12.6_pudding.3.9_tea.2.8", 844, 390)
   tab.tap(at_title)
   tab.tap("Remove line 1")
   wait(150ms)
@@ -210,10 +208,7 @@ test "an order can be written with the keyboard alone" {
 }
 
 test "an order can be written on a small touch screen" {
-  tab = open_blank_tab()
-  tab.add_touch_screen()
-  tab.resize(280, 480)
-  tab.visit("/?seed=1")
+  tab = open_on_touch_screen("/?seed=1", 280, 480)
   tab.tap(at_title)
   tab.tap("Add a line")
   write(tab, [("hat", "1", ""), ("bicycle", "19", "11")])
@@ -239,7 +234,7 @@ test "the form stops Play" {
 
 test "cancelling leaves the bill and the place as they were, and forgets what was typed" {
   set_time_limit(2m)
-  (tab, _) = open_order(goose)
+  tab = open_order(goose)
   (address, lines) = (tab.address(), finished_bill(tab))
   top = tab.bounding_box(css("#show")).y
   for by_key in [true, false] {
@@ -256,7 +251,7 @@ test "cancelling leaves the bill and the place as they were, and forgets what wa
 
 test "a bill can be changed, replayed, left for another and gone back to" {
   set_time_limit(2m)
-  (tab, _) = open_order(goose)
+  tab = open_order(goose)
   expect tab.texts(at_title) + tab.texts(at_encore) == ["Change my bill", "Change my bill"]
   tab.click(at_encore)
   tab.type("Line 1 shillings", "13")
@@ -327,7 +322,7 @@ test "the box is unticked without a good order, whatever the address says" {
 
 test "cancelling keeps the tick, starting changes it, and Back restores it" {
   set_time_limit(2m)
-  (tab, _) = open_order(apples, is_meatless: true)
+  tab = open_order(apples, is_meatless: true)
   (address, lines) = (tab.address(), finished_bill(tab))
   for by_key in [true, false] {
     tab.click(at_encore)
@@ -349,7 +344,7 @@ test "cancelling keeps the tick, starting changes it, and Back restores it" {
 
 test "the same again keeps the tick, and another bill drops it" {
   set_time_limit(2m)
-  (tab, _) = open_order(apples, is_meatless: true)
+  tab = open_order(apples, is_meatless: true)
   (address, lines) = (tab.address(), finished_bill(tab))
   tab.click("The same again")
   expect_empty_ring(tab)
@@ -369,7 +364,7 @@ test "an order that can't be made up without meat is explained, and starts once 
   set_time_limit(2m)
   keeps_tick = each(true, false)
   rest = "tea.0.1_coffee.0.1_biscuits.0.1_cheese.0.1_peaches.0.1_eggs.0.1_cocoa.0.1"
-  (tab, _) = open_order("butter.0.1_{rest}")
+  tab = open_order("butter.0.1_{rest}")
   tab.click(at_title)
   tab.click(no_meat)
   expect tab.count(css(".fault")) == 0
@@ -409,10 +404,7 @@ test "an old receipt of the dearer wares is refused its tick, and told how much 
 // That the whole label can be brought into view is measured by test/order-form.mjs.
 test "in the smallest windows, the box is reached by Tab, and ticked by Space or a tap on its label" {
   (width, height) = each((280, 480), (480, 320))
-  tab = open_blank_tab()
-  tab.add_touch_screen()
-  tab.resize(width, height)
-  tab.visit("/?seed=1")
+  tab = open_on_touch_screen("/?seed=1", width, height)
   tab.tap(at_title)
 
   // Each of the three lines has four stops, and then comes Add a line.

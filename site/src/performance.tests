@@ -1,10 +1,10 @@
 import test_tabs { BoundingBox, BrowserTab, css, open_tab, role, wait }
 import ./helpers {
-  distance_to, finished_bill, head_count, meat_in, open_order, open_show, scoreboard, scroll,
-  scroll_through, scroll_to, writing_in,
+  distance_to, finished_bill, goose, head_count, meat_in, open_order, open_page, open_show,
+  scenes_in, scoreboard, scroll, scroll_to, writing_in,
 }
 import ./rules/address { scraps }
-import ./rules/show { Move, Scene }
+import ./rules/show { Move }
 
 with test_tabs
 
@@ -92,21 +92,22 @@ test "scrolling back to the middle of a tumble finds everyone where they were" {
   expect tab.bounding_boxes(performers) == places and tab.screen() == words
 }
 
+// Returns the numbers of the scenes that have such a move.
+fn scenes_with(tab: BrowserTab, is_wanted: fn(Move) -> Bool) -> List<Int> {
+  show = scenes_in(tab)
+  List.filled_by(show.size, at => at).filter(at => is_wanted(show[at].move))
+}
+
 data Snapshot { at: Int, progress: F64, boxes: List<BoundingBox>, words: List<Text> }
 
 // Scrolls down through these scenes and back up, and returns those that were different on the way
 // back.
-fn scenes_not_undone(
-  tab: BrowserTab,
-  scenes: [Scene],
-  stops: [Int],
-  shapes: Str,
-  pause: Duration,
-) -> List<Int> {
+fn scenes_not_undone(tab: BrowserTab, stops: [Int], shapes: Str, pause: Duration) -> List<Int> {
+  show = scenes_in(tab)
   var snapshots = List<Snapshot>(), changed = List<Int>()
   for at in stops {
     progress = [0.213, 0.467, 0.709, 0.883][at % 4]
-    scroll(tab, distance_to(tab, scenes, at, progress), pause: pause)
+    scroll(tab, distance_to(tab, show, at, progress), pause: pause)
     snapshots.push(Snapshot {
       at,
       progress,
@@ -120,7 +121,7 @@ fn scenes_not_undone(
 
   scroll(tab, 99_999.0, pause: pause)
   for seen in reverse snapshots {
-    scroll(tab, distance_to(tab, scenes, seen.at, seen.progress), pause: pause)
+    scroll(tab, distance_to(tab, show, seen.at, seen.progress), pause: pause)
     if tab.bounding_boxes(shapes) != seen.boxes or tab.texts(css("#pinned")) != seen.words {
       changed.push(seen.at)
     }
@@ -131,18 +132,17 @@ fn scenes_not_undone(
 
 test "scrolling back through every scene finds each shape in the ring and the bill where it was" {
   set_time_limit(5m)
-  number = each(1, 9963)
-  show = scenes_of(Bill(number))
-  stops = List.filled_by(show.size, at => at).filter(at => show[at].move != :enter)
-  tab = open_show(seed: number)
+  tab = open_show(seed: each(1, 9963))
+  stops = scenes_with(tab, move => move != :enter)
   tab.set_reduced_motion(true)
-  expect scenes_not_undone(tab, show, stops, css("#pinned *"), 300ms) == []
+  expect scenes_not_undone(tab, stops, css("#pinned *"), 300ms) == []
 }
 
 // Only a visitor's bill is ruled off.
 test "gliding back undoes every kind of move" {
   set_time_limit(5m)
-  show = scenes_of(Bill(40))
+  tab = open_show(seed: 40)
+  show = scenes_in(tab)
   stops = Move.all
     .filter(move => move is not :enter | :rule_off)
     .map(move => show.find_last_where(scene => scene.move == move) else panic("no such scene"))
@@ -151,7 +151,7 @@ test "gliding back undoes every kind of move" {
   // A worried performer shivers by the clock, and not by the scroll bar. Reduced motion stills
   // that, so the test above compares those too.
   shapes = css("#pinned :not(.worried, .worried *, :has(.worried))")
-  expect scenes_not_undone(open_show(seed: 40), show, stops, shapes, 3s) == []
+  expect scenes_not_undone(tab, stops, shapes, 3s) == []
 }
 
 test "a shorter window doesn't move the show on" {
@@ -255,28 +255,26 @@ test "pressing things at random breaks nothing" {
   expect tab.count(css(".stage")) == 1
 }
 
-const goose = "goose.12.6_plum pudding.3.9_1 lb tea.2.8"
-
 fn cry(tab: BrowserTab) -> Text { tab.texts(css(".grocer text")).join(" ") }
 
 test "a visitor's goose, pudding and tea are performed, ruled off and made up" {
   set_time_limit(2m)
-  (tab, show) = open_order(goose)
-  scroll_through(tab, show, :mount, 1)
+  tab = open_order(goose)
+  scroll_to(tab, :mount, 1)
   expect cry(tab) == "For the goose, twelve and sixpence!" and head_count(tab) == (0, 12, 6)
   expect tab.attribute(css(".stage .goods"), "data-shape") == "parcel"
   expect writing_in(tab, ".entry:nth-child(1)") == ["goose", "12", "6"]
   expect 100.0 < tab.bounding_box(role(:heading, "Mysterious goose")).y < 400.0
-  scroll_through(tab, show, :climb, 2)
+  scroll_to(tab, :climb, 2)
   expect scoreboard(tab) == "0 15 15"
-  scroll_through(tab, show, :pose, 2)
+  scroll_to(tab, :pose, 2)
   expect scoreboard(tab) == "0 16 3"
 
-  scroll_through(tab, show, :climb, 3)
+  scroll_to(tab, :climb, 3)
   expect tab.attribute(css(".stage .goods"), "data-shape") == "caddy"
   expect tab.has_text(css(".headline", showing: "two and eightpence"), "Plunges nightly")
   expect tab.count(css(".bill hr")) == 0
-  scroll_through(tab, show, :rule_off, 3)
+  scroll_to(tab, :rule_off, 3)
   expect 100.0 < tab.bounding_box(role(:heading, "eighteen and elevenpence")).y < 400.0
   expect cry(tab) == "Your order makes eighteen and elevenpence!"
   expect tab.is_visible(css(".bill .entry:nth-child(3) hr"))
@@ -287,8 +285,8 @@ test "a visitor's goose, pudding and tea are performed, ruled off and made up" {
 }
 
 test "a bicycle at 19s 11d brings thirty coins at once, and needs only the matches" {
-  (tab, show) = open_order("bicycle.19.11")
-  scroll_through(tab, show, :mount, 1, progress: 0.01)
+  tab = open_order("bicycle.19.11")
+  scroll_to(tab, :mount, 1, progress: 0.01)
   expect head_count(tab) == (0, 19, 11)
   expect finished_bill(tab) == ["bicycle | 19 | 11", "1 box matches | - | 1"]
   expect writing_in(tab, ".total") == ["total", "1", "-", "-"]
@@ -297,14 +295,14 @@ test "a bicycle at 19s 11d brings thirty coins at once, and needs only the match
 
 test "a hat and boots are made up with sweets" {
   set_time_limit(2m)
-  (tab, show) = open_order("mum's hat.9.11_boots & laces.9.9")
+  tab = open_order("mum's hat.9.11_boots & laces.9.9")
   for (move, priced, board) in [
     (Move.pose, 1, "0 9 11"),
     (:mount, 2, "0 18 20"),
     (:rule_off, 2, "0 19 8"),
     (:tremble, 3, "0 19 11"),
   ] {
-    scroll_through(tab, show, move, priced)
+    scroll_to(tab, move, priced)
     expect scoreboard(tab) == board
   }
 
@@ -319,40 +317,40 @@ test "a hat and boots are made up with sweets" {
 
 test "a visitor's own matches get no ladder or spotlight" {
   set_time_limit(2m)
-  (tab, show) = open_order("matches.0.1_{"w".repeat(18)}.2.6")
-  scroll_through(tab, show, :climb, 1)
+  tab = open_order("matches.0.1_{"w".repeat(18)}.2.6")
+  scroll_to(tab, :climb, 1)
   expect head_count(tab) == (0, 0, 1) and tab.count(css(".ladder, .spotlight")) == 0
-  scroll_through(tab, show, :call, 1)
+  scroll_to(tab, :call, 1)
   expect cry(tab) == "For the {"w".repeat(18)}, half a crown!"
-  scroll_through(tab, show, :ladder, show[show.size - 1].priced)
+  [.., last_scene] = scenes_in(tab) else panic("there's no show")
+  scroll_to(tab, :ladder, last_scene.priced)
   expect tab.count(css(".ladder, .spotlight")) == 2
   expect finished_bill(tab).last() == "1 box matches | - | 1"
 }
 
 test "scrolling back undoes every scene of a visitor's bill" {
   set_time_limit(5m)
-  (tab, show) = open_order(goose)
+  tab = open_order(goose)
   tab.set_reduced_motion(true)
-  stops = List.filled_by(show.size, at => at).filter(at => show[at].move != :enter)
-  expect scenes_not_undone(tab, show, stops, css("#pinned *"), 300ms) == []
+  stops = scenes_with(tab, move => move != :enter)
+  expect scenes_not_undone(tab, stops, css("#pinned *"), 300ms) == []
 }
 
 test "gliding back undoes a crowd's flexing and the ruling off" {
   set_time_limit(2m)
-  (tab, show) = open_order(goose)
-  stops = List.filled_by(show.size, at => at).filter(at => show[at].move is :mount | :rule_off)
-  expect scenes_not_undone(tab, show, stops, css("#pinned *"), 3s) == []
+  tab = open_order(goose)
+  stops = scenes_with(tab, move => move is :mount | :rule_off)
+  expect scenes_not_undone(tab, stops, css("#pinned *"), 3s) == []
 }
 
 test "an order's address shows the same bill after a reload, and in another browser" {
   set_time_limit(2m)
-  (tab, _) = open_order(goose)
+  tab = open_order(goose)
   (address, lines) = (tab.address(), finished_bill(tab))
   expect address == "/?order=goose.12.6_plum%20pudding.3.9_1%20lb%20tea.2.8"
   tab.reload()
   expect finished_bill(tab) == lines
-  other = open_tab("{address}&seed=7", browser: "a friend's")
-  other.set_frame_rate(10)
+  other = open_page("{address}&seed=7", browser: "a friend's")
   expect finished_bill(other) == lines and other.count(role(:alert)) == 0
 }
 
@@ -380,11 +378,11 @@ test "a seed's address has no notice" {
 
 test "apples and lentils are made up with ham, unless the address says no meat" {
   set_time_limit(2m)
-  (plain, _) = open_order("apples.1.6_lentils.0.9")
+  plain = open_order("apples.1.6_lentils.0.9")
   expect finished_bill(plain)[2..4] == ["1 lb coffee | 2 | 8", "1 lb ham | 2 | 9"]
 
-  (tab, show) = open_order("apples.1.6_lentils.0.9", is_meatless: true)
-  scroll_through(tab, show, :rule_off, 2)
+  tab = open_order("apples.1.6_lentils.0.9", is_meatless: true)
+  scroll_to(tab, :rule_off, 2)
   expect 100.0 < tab.bounding_box(role(:heading, "two and threepence")).y < 400.0
   lines = finished_bill(tab)
   expect lines[..2] == ["apples | 1 | 6", "lentils | - | 9"] and meat_in(lines) == []
@@ -392,18 +390,17 @@ test "apples and lentils are made up with ham, unless the address says no meat" 
 
   tab.reload()
   expect finished_bill(tab) == lines
-  other = open_tab("/?order=apples.1.6_lentils.0.9&meat=no", browser: "a friend's")
-  other.set_frame_rate(10)
+  other = open_page("/?order=apples.1.6_lentils.0.9&meat=no", browser: "a friend's")
   expect finished_bill(other) == lines and other.count(role(:alert)) == 0
 }
 
 test "a visitor who says no meat still gets their own ham" {
   set_time_limit(2m)
-  (plain, _) = open_order("ham.2.6_bread.0.4")
+  plain = open_order("ham.2.6_bread.0.4")
   expect meat_in(finished_bill(plain)).any(line => line.starts_with("3 tins sardines"))
 
-  (tab, show) = open_order("ham.2.6_bread.0.4", is_meatless: true)
-  scroll_through(tab, show, :mount, 1)
+  tab = open_order("ham.2.6_bread.0.4", is_meatless: true)
+  scroll_to(tab, :mount, 1)
   expect cry(tab) == "For the ham, half a crown!"
   expect tab.attribute(css(".stage .goods"), "data-shape") == "joint"
   expect tab.has_text(css(".headline", showing: "Sawn in half"), "half a crown")
@@ -413,15 +410,14 @@ test "a visitor who says no meat still gets their own ham" {
 }
 
 test "a seed's bill keeps its bacon, whatever the address says of meat" {
-  tab = open_tab("/?seed=1&meat=no")
-  tab.set_frame_rate(10)
+  tab = open_page("/?seed=1&meat=no")
   expect tab.count(role(:alert)) == 0
   expect finished_bill(tab)[..2] == ["1 lb tea | 2 | 10", "1 lb bacon | 1 | 8"]
 }
 
 test "any other word for meat means unticked, and brings no notice" {
   set_time_limit(2m)
-  (tab, _) = open_order("hat.0.6")
+  tab = open_order("hat.0.6")
   lines = finished_bill(tab)
   expect lines.count(line => line.contains(" salmon |") or line.contains(" ham |")) == 2
   for word in ["perhaps", "", "No"] {
@@ -448,8 +444,7 @@ test "a bad order keeps its tick, and one that needs meat is never performed wit
 test "an unreadable order with a plain ampersand stays whole in the address, and can be mended" {
   set_time_limit(2m)
   typed = "/?order=goose.2.6_boots%20&%20laces.9.9_hat.1.0&meat=no"
-  tab = open_tab(typed)
-  tab.set_frame_rate(10)
+  tab = open_page(typed)
   number = tab.address().strip_prefix("{typed}&seed=") else "missing from {tab.address()}"
   prices = tab.texts(css(".price"))
   for _ in 0..2 {
