@@ -1,5 +1,6 @@
+// Play, and what stops it.
 import test_tabs { css, wait }
-import ./helpers { head_count, open_show, scroll, scroll_to }
+import ./helpers { at_title, head_count, open_show, scroll, scroll_to }
 
 with test_tabs
 
@@ -20,6 +21,20 @@ test "scrolling by hand takes over from Play" {
   if each(true, false) { scroll(tab, -50.0) } else { tab.press("up") }
   wait(4s)
   expect tab.is_visible("Play") and head_count(tab) == (0, 0, 0)
+}
+
+test "the form stops Play" {
+  tab = open_show()
+  tab.click("Play")
+  wait(1s)
+
+  // A real click would scroll to the button, which would stop Play by itself.
+  tab.fire_event(at_title, "click")
+  top = tab.bounding_box(css("#show")).y
+  wait(3s)
+  tab.click("Cancel")
+  wait(3s)
+  expect tab.is_visible("Play") and tab.bounding_box(css("#show")).y == top
 }
 
 test "Play stops at the ovation, and starts over from there" {

@@ -1,8 +1,9 @@
+// What the page tests share. Each other file here has the tests of one subject.
 import test_tabs { BrowserTab, css, open_blank_tab, open_tab, wait }
-import ./rules/bill { Bill }
-import ./rules/order { Order }
-import ./rules/show { Move, Scene, scenes_of }
-import ./rules/timeline
+import ../rules/bill { Bill }
+import ../rules/order { Order }
+import ../rules/show { Move, Scene, scenes_of }
+import ../rules/timeline
 
 pub const goose = "goose.12.6_plum pudding.3.9_1 lb tea.2.8"
 
@@ -97,4 +98,54 @@ pub fn meat_in(lines: [Text]) -> List<Text> {
 pub fn scoreboard(tab: BrowserTab) -> Text {
   units: List<Text> = ["pounds", "shillings", "pence"]
   units.map(unit => tab.name_of(css("[data-unit={unit}] .wood-type"))).join(" ")
+}
+
+// Adds up the prices that are written on the bill, as a suspicious customer would.
+pub fn sum_of_bill(tab: BrowserTab) -> Int {
+  var sum = 0
+  for row in 1..=tab.count(css(".bill .entry")) {
+    if writing_in(tab, ".entry:nth-child({row})") is [_, shillings, pence] {
+      sum += 12 * figure(shillings) + figure(pence)
+    }
+  }
+
+  sum
+}
+
+fn figure(writing: Str) -> Int {
+  if writing == "-" { 0 } else { writing.to_int() else panic("that's not a figure") }
+}
+
+pub fn cry(tab: BrowserTab) -> Text { tab.texts(css(".grocer text")).join(" ") }
+
+// These are the buttons that open the form.
+pub const at_title = css(".masthead button:last-child")
+pub const at_encore = css(".encore button:last-child")
+
+pub fn write(tab: BrowserTab, lines: [(Text, Text, Text)]) {
+  for at, line in lines {
+    if tab.count(css("dialog li")) == at { tab.click("Add a line") }
+    tab.type("Line {at + 1} name", line.0)
+    tab.type("Line {at + 1} shillings", line.1)
+    tab.type("Line {at + 1} pence", line.2)
+  }
+}
+
+pub fn typed(tab: BrowserTab) -> List<(Text, Text, Text)> {
+  List.filled_by(
+    tab.count(css("dialog li")),
+    at => (
+      tab.value("Line {at + 1} name"),
+      tab.value("Line {at + 1} shillings"),
+      tab.value("Line {at + 1} pence"),
+    ),
+  )
+}
+
+pub fn shown_total(tab: BrowserTab) -> Text { tab.texts(css(".tally")).join("") }
+
+pub fn expect_empty_ring(tab: BrowserTab) {
+  wait(1s)
+  expect tab.count(css("dialog")) == 0 and head_count(tab) == (0, 0, 0)
+  expect tab.bounding_box(css("#show")).y.abs() < 1.0 and tab.is_focused(css("#show"))
 }
