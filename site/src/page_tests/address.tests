@@ -21,6 +21,21 @@ test "a seed's address has no notice" {
   expect tab.texts(css(".price"))[..2] == ["two and tenpence", "one and eightpence"]
 }
 
+test "an oddly written seed or order is read, and its address stays as it was typed" {
+  set_time_limit(2m)
+  seven: List<Text> = ["1 lb tea | 2 | 10", "1 lb bacon | 1 | 9"]
+  cases: List<(Text, Text, List<Text>, Int)> = [
+    ("/?seed=-5", "No. -5", ["1 lb tea | 2 | 2"], 0),
+    ("/?seed=007", "No. 7", seven, 0),
+    ("/?order=hat.20.0&seed=7", "No. 7", seven, 1),
+    ("/?order=Hat..6&seed=7", "To order", ["hat | - | 6"], 0),
+  ]
+  (address, serial, opening, notices) = cases[each(0..4)]
+  tab = open_page(address)
+  expect tab.texts(css(".bill .serial")) == [serial] and tab.count(role(:alert)) == notices
+  expect finished_bill(tab)[..opening.size] == opening and tab.address() == address
+}
+
 test "an order's address shows the same bill after a reload, and in another browser" {
   set_time_limit(2m)
   tab = open_order(goose)

@@ -1,11 +1,19 @@
 // The title's and the encore's buttons, and Back.
 import test_tabs { css, wait }
 import ./helpers {
-  at_encore, at_title, expect_empty_ring, finished_bill, goose, head_count, open_order, open_show,
-  scroll,
+  at_encore, at_title, cry, expect_empty_ring, finished_bill, goose, head_count, open_order,
+  open_show, scroll,
 }
 
 with test_tabs
+
+test "Scroll to begin goes to the empty ring, and doesn't start Play" {
+  tab = open_show()
+  tab.click("Scroll to begin")
+  expect_empty_ring(tab)
+  expect cry(tab) == "Good evening, and watch closely!"
+  expect tab.is_visible("Play") and tab.address() == "/?seed=1"
+}
 
 test "another bill starts from an empty ring, and Back returns to the old one" {
   tab = open_show()

@@ -1,8 +1,55 @@
 // What fits the window, and what mustn't cover what. The scripts in test/ try many more windows.
-import test_tabs { css, wait }
-import ./helpers { at_title, head_count, open_show, scroll, scroll_to, writing_in }
+import test_tabs { BrowserTab, css, wait }
+import ./helpers { at_title, head_count, open_page, open_show, scroll, scroll_to, writing_in }
 
 with test_tabs
+
+type Fold = whole | folded
+
+// A whole bill has its heading and room for every line. A folded one has room for two, and only
+// then is there another at the foot of the poster.
+fn expect_bill(tab: BrowserTab, fold: Fold) {
+  rows = tab.bounding_box(css(".bill ol")).height / tab.bounding_box(css(".bill .heads")).height
+  expect (rows < 2.1) == (fold == :folded)
+  expect tab.is_visible(css(".bill header")) == (fold == :whole)
+  expect tab.is_visible(css(".receipt")) == (fold == :folded)
+}
+
+test "a bill of 19 lines folds at 520 px high, and one of 20 at 649" {
+  set_time_limit(2m)
+  (address, lines, between) = each(
+    ("/?seed=19458", 19, Fold.whole),
+    ("/?order=pins.0.1_pins.0.1_pins.0.1_pins.0.1_pins.0.1_pins.0.1", 20, Fold.folded),
+  )
+  tab = open_page(address)
+  expect tab.count(css(".bill li")) == lines
+  for (height, fold) in [(650, Fold.whole), (649, between), (521, between), (520, :folded)] {
+    tab.resize(1280, height)
+    expect_bill(tab, fold)
+  }
+}
+
+test "the bill is beside the ring with Play at the bottom, or below it with Play at the top" {
+  set_time_limit(2m)
+  (width, height, fold, is_stacked) = each(
+    (601, 521, Fold.whole, false),
+    (600, 479, Fold.folded, false),
+    (600, 480, Fold.folded, true),
+    (600, 521, Fold.folded, true),
+    (700, 701, Fold.folded, true),
+  )
+  tab = open_show()
+  tab.resize(width, height)
+  scroll_to(tab, :pose, 1)
+  expect_bill(tab, fold)
+  (ring, bill) = (tab.bounding_box(css(".stage")), tab.bounding_box(css(".bill .paper")))
+  play = tab.bounding_box("Play")
+  if is_stacked {
+    expect bill.y >= ring.y + ring.height and 0.0 <= play.y < 20.0
+  } else {
+    expect bill.x >= ring.x + ring.width and 0.0 <= F64(height) - play.y - play.height < 20.0
+  }
+}
 
 test "the ring, the bill and the headline all fit the window, and none covers another" {
   set_time_limit(2m)

@@ -87,6 +87,22 @@ test "a blank order doesn't start, nor one that's a penny over until it's mended
   expect tab.address() == "/?order=hat.15.0_boots.4.11"
 }
 
+test "every fault is explained in its turn, and the focus goes to the first" {
+  tab = open_show()
+  tab.click(at_title)
+  write(tab, [("hat", "19", "11"), ("boots", "2", "7"), ("pins", "x", ""), ("", "", "12")])
+  expect shown_total(tab)
+    == "Total £1 2s 6d, which is 2s 7d over. That leaves out 2 prices that can't be read."
+  tab.click("Start the show")
+  expect tab.texts(css(".fault")) == [
+    "Line 3: shillings must be a whole number from 0 to 19.",
+    "Line 4: the goods need a name.",
+    "Line 4: pence must be a whole number from 0 to 11.",
+    "The total may be 19s 11d at most. Take off 2s 7d.",
+  ]
+  expect tab.is_focused("Line 3 shillings") and tab.address() == "/?seed=1"
+}
+
 test "an order can be written with the keyboard alone" {
   tab = open_show()
   tab.press_in(at_title, "enter")

@@ -2,8 +2,8 @@
 import test_tabs { css, role }
 import ../rules/show { Move }
 import ./helpers {
-  cry, finished_bill, goose, head_count, open_order, scenes_in, scoreboard, scroll_to, sum_of_bill,
-  writing_in,
+  cry, finished_bill, goose, head_count, open_order, scenes_in, scoreboard, scroll, scroll_to,
+  sum_of_bill, writing_in,
 }
 
 with test_tabs
@@ -77,4 +77,11 @@ test "a visitor's own matches get no ladder or spotlight" {
   scroll_to(tab, :ladder, last_scene.priced)
   expect tab.count(css(".ladder, .spotlight")) == 2
   expect finished_bill(tab).last() == "1 box matches | - | 1"
+}
+
+test "the encore counts a visitor's purchases, and says that the bill was their own" {
+  tab = open_order("bicycle.19.11")
+  scroll(tab, 99_999.0)
+  expect tab.is_visible("2 purchases, one elephant")
+  expect tab.has_text(css(".encore"), "That was your own bill")
 }

@@ -23,6 +23,21 @@ test "scrolling by hand takes over from Play" {
   expect tab.is_visible("Play") and head_count(tab) == (0, 0, 0)
 }
 
+test "the keys that scroll stop Play, and so does Escape, but a letter doesn't" {
+  set_time_limit(2m)
+  key = each("down", "pagedown", "pageup", "home", "end", "escape")
+  tab = open_show()
+  tab.click("Play")
+  wait(500ms)
+  tab.press("a")
+  wait(500ms)
+  expect tab.is_visible("Pause")
+  tab.press(key)
+  expect tab.is_visible("Play")
+  wait(1s)
+  expect tab.is_visible("Play")
+}
+
 test "the form stops Play" {
   tab = open_show()
   tab.click("Play")

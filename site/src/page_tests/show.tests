@@ -48,6 +48,23 @@ test "the headline beside the ring is for the price that's in it" {
   expect 100.0 < tab.bounding_box(role(:heading, "The Pound!")).y < 400.0
 }
 
+test "each ware's headline has its lead-in, and each placard its cry and its strongman" {
+  tab = open_show()
+  for (title, lead_in) in [
+    ("Tremendous tea", "First in the ring"),
+    ("Breathtaking bacon", "By popular demand"),
+    ("Incandescent candles", "At vast expense"),
+    ("Astonishing pickles", "Never before added"),
+  ] {
+    expect tab.texts(css(".act:has([aria-label='{title}']) .billing")) == [lead_in]
+  }
+
+  expect tab.texts(css(".act:has([aria-label='Breathtaking bacon']) + .act .feat .boast"))
+    == ["Over they go! A dozen acrobats go up, and down comes the Mighty Argento."]
+  expect tab.texts(css(".act:has([aria-label='Incandescent candles']) + .act .feat .boast"))
+    == ["Carry one! A dozen acrobats go up, and down comes Hercules of the Mint."]
+}
+
 test "the grocer calls each price and each total, and the board agrees" {
   tab = open_show()
   scroll_to(tab, :call, 1)
@@ -87,4 +104,11 @@ test "the strongmen tumble in front of the balloon and the board" {
   scroll_to(tab, :grand_tumble, 16, progress: 0.3)
   expect tab.count(css(".grocer ~ .shilling")) == 20
   expect tab.count(css(".scoreboard ~ .shilling")) == 20
+}
+
+test "the grocer offers to wrap the elephant, and the encore gives the bill's number" {
+  tab = open_show()
+  scroll(tab, 99_999.0)
+  expect cry(tab) == "One pound exactly. Shall I wrap her up?"
+  expect tab.has_text(css(".encore"), "That was bill No. 1.")
 }
