@@ -4,6 +4,9 @@
 import assert from "node:assert/strict"
 import { setTimeout as sleep } from "node:timers/promises"
 import { laptop, withTab } from "./lib/browser.mjs"
+import { all, box } from "./lib/in-page.mjs"
+import { openForm } from "./lib/orders.mjs"
+import { report } from "./lib/report.mjs"
 
 const sizes = [[280, 480], [390, 800], [480, 320], [600, 700], [844, 390], [1280, 800], [1366, 650]]
 const wares = "tea jam hat pins wool ink soda twine nails chalk".split(" ")
@@ -41,14 +44,12 @@ const hands = {
   heldKey: (tab, _, count, time) => hands.keyboard(tab, _, count, time + count - 1, count > 1),
 }
 
-const settle = tab => tab.run(async () => {
-  for (let frame = 0; frame < 3; frame++) await new Promise(requestAnimationFrame)
-})
+// The form has this many frames to come to rest after a press.
+const promptly = 3
 
 // Presses twice near a control's right end, once it's scrolled `height` of the way down its view.
 async function pressTwice(tab, hand, selector, height) {
   const { x, y, scrolled } = await tab.run((selector, height) => {
-    const box = element => element.getBoundingClientRect()
     const control = document.querySelector(selector)
     const sheet = control.closest(".sheet-of-lines")
     const [scroller, view] = sheet ? [sheet, box(sheet)] : [window, { top: 0, height: innerHeight }]
@@ -56,28 +57,27 @@ async function pressTwice(tab, hand, selector, height) {
     scroller.scrollBy(0, box(control).top - view.top - height * (view.height - 44))
     return { x: box(control).right - 22, y: box(control).top + 22, scrolled: sheet?.scrollTop }
   }, selector, height)
-  await settle(tab)
+  await tab.settle(promptly)
 
   const [start, gap] = [Date.now(), oneOf([60, 150, 280])]
   const slip = () => (["finger", "slippingMouse"].includes(hand) ? below(13) - 6 : 0)
   await hands[hand](tab, { x, y }, 1, start / 1000)
   await sleep(gap)
   await hands[hand](tab, { x: x + slip(), y: y + slip() }, 2, (start + gap) / 1000)
-  await settle(tab)
+  await tab.settle(promptly)
   return scrolled
 }
 
 // Runs in the page, and returns all that a press could change.
 function readForm() {
-  const all = selector => [...document.querySelectorAll(selector)]
   const [sheet] = all(".sheet-of-lines")
   if (!sheet) return { holds: "nothing, since it has closed" }
 
-  const [view, focus] = [sheet, document.activeElement].map(part => part.getBoundingClientRect())
+  const [view, focus] = [sheet, document.activeElement].map(box)
   const middle = (focus.top + focus.bottom) / 2
   return {
     holds: {
-      lines: all("dialog li").map(line => [...line.querySelectorAll("input")].map(box => box.value).join(".")),
+      lines: all("dialog li").map(line => all("input", line).map(input => input.value).join(".")),
       isTicked: all("#no-meat:checked").length > 0,
       faults: all(".fault").length,
       selected: String(getSelection()),
@@ -99,8 +99,7 @@ async function openOrder(tab, hand, [width, height], count) {
 
 async function checkRemoval(tab, hand, size, count, line, height) {
   const lines = await openOrder(tab, hand, size, count)
-  await tab.run(() => document.querySelector(".masthead button:last-child").click())
-  await settle(tab)
+  await tab.press(openForm)
   const scrolled = await pressTwice(tab, hand, `#line-${line} .remove`, height)
   const form = await tab.run(readForm)
   const right = { lines: lines.toSpliced(line, 1), isTicked: false, faults: 0, selected: "" }
@@ -113,16 +112,15 @@ async function checkRemoval(tab, hand, size, count, line, height) {
 // The form opens under the pointer, so it gets the second half of a double press on its button.
 async function checkOpening(tab, hand, size, height) {
   const lines = await openOrder(tab, hand, size, 4)
-  await pressTwice(tab, hand, ".masthead button:last-child", height)
+  await pressTwice(tab, hand, openForm, height)
   const { holds } = await tab.run(readForm)
   const right = { lines, isTicked: false, faults: 0, selected: "" }
   assert.deepEqual(holds, right, `the form holds ${JSON.stringify(holds)}`)
 }
 
 await withTab(async tab => {
-  const found = []
   const attempt = (check, ...values) => check(tab, ...values).catch(error => {
-    found.push(`${check.name} ${JSON.stringify(values)}: ${error.message.split("\n")[0]}`)
+    report(`${check.name} ${JSON.stringify(values)}`, error.message.split("\n")[0])
   })
 
   for (const size of sizes) {
@@ -137,6 +135,4 @@ await withTab(async tab => {
   for (let step = 1; step < 10; step++) {
     await attempt(checkOpening, oneOf(["mouse", "finger"]), [390, 800], step / 10)
   }
-
-  assert(found.length === 0, [...found, `${found.length} cases have faults`].join("\n"))
 }, { isForPhotographs: false })

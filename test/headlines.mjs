@@ -1,7 +1,7 @@
 #!/usr/bin/env node
 // Checks that no headline or placard lies over another, and that each has all of its words.
-import assert from "node:assert/strict"
-import { laptop, withTab } from "./lib/browser.mjs"
+import { laptop, nameOfBill, withTab } from "./lib/browser.mjs"
+import { all, box, fontSizeOf } from "./lib/in-page.mjs"
 import { everySize } from "./lib/layout.mjs"
 
 // A headline is largest for its window's height where the window is wide.
@@ -21,35 +21,29 @@ const orders = [
 
 // Runs in the page. A headline slides from the top of its act to the bottom, so if it's inside the
 // act at both ends of the poster, it meets no other on the way.
-function crowded() {
-  const box = element => element.getBoundingClientRect()
-  const faults = new Set()
+function crowded(expect) {
   for (const scrolled of [0, document.documentElement.scrollHeight]) {
     scrollTo(0, scrolled)
-    for (const headline of document.querySelectorAll(".headline")) {
+    for (const headline of all(".headline")) {
       const title = headline.querySelector("h2").ariaLabel
-      const expect = (isRight, fault) => isRight || faults.add(`${title} ${fault}`)
-      const words = [...headline.querySelectorAll(".billing, .face, .price, .boast")].map(box)
-      const em = parseFloat(getComputedStyle(headline).fontSize)
+      const words = all(".billing, .face, .price, .boast", headline).map(box)
+      const em = fontSizeOf(headline)
 
       // A placard is askew, so a corner may stray by this much.
       const slack = 0.4 * em
       const [act, own] = [box(headline.closest(".act")), box(headline)]
-      expect(own.top >= act.top - slack && own.bottom <= act.bottom, "runs into another")
-      expect(words.every(row => row.top >= own.top && row.bottom <= own.bottom + 1), "spills over")
-      expect(words.slice(1).every((row, at) => row.top >= words[at].bottom - slack), "is jumbled")
+      expect(own.top >= act.top - slack && own.bottom <= act.bottom, `${title} runs into another`)
+      expect(words.every(row => row.top >= own.top && row.bottom <= own.bottom + 1), `${title} spills over`)
+      expect(words.slice(1).every((row, at) => row.top >= words[at].bottom - slack), `${title} is jumbled`)
 
       // Only its width may make a line of wood type smaller than the boast's letters.
       const isLegible = face => face.height >= 1.15 * em || face.width >= 0.75 * own.width
-      expect([...headline.querySelectorAll(".face")].map(box).every(isLegible), "is squashed")
+      expect(all(".face", headline).map(box).every(isLegible), `${title} is squashed`)
     }
   }
-
-  return [...faults]
 }
 
 await withTab(async tab => {
-  const found = []
   for (const [number, bill] of [...seeds, ...orders].entries()) {
     await tab.open(bill, laptop)
 
@@ -61,11 +55,7 @@ await withTab(async tab => {
     const others = everySize.filter((_, at) => at % share === number % share)
     for (const [width, height] of [...wideSizes, ...others]) {
       await tab.resize({ ...laptop, width, height })
-      const faults = await tab.run(crowded)
-      const where = `${bill.order ?? `seed ${bill}`} at ${width}x${height}`
-      if (faults.length > 0) found.push(`${where}: ${faults.join(", ")}`)
+      await tab.check(`${nameOfBill(bill)} at ${width}x${height}`, crowded)
     }
   }
-
-  assert(found.length === 0, [...found, `${found.length} windows have faults`].join("\n"))
 }, { isForPhotographs: false })

@@ -2,7 +2,9 @@
 // Reads the bill, the board and the headlines from photographs, by the shapes of their letters.
 import assert from "node:assert/strict"
 import { laptop, phone, withTab } from "./lib/browser.mjs"
+import { all, box } from "./lib/in-page.mjs"
 import { lookAtLettering, read, specimens } from "./lib/reader.mjs"
+import { report } from "./lib/report.mjs"
 import { bill, everyWare, finale, scrollTo } from "./lib/stops.mjs"
 
 const [hand, wood] = [specimens("handwriting"), specimens("wood-type")]
@@ -12,11 +14,11 @@ const isFigure = ({ character }) => /[-\d]/.test(character)
 const [woodFigures, woodCapitals] = [wood.filter(isFigure), wood.filter(it => !isFigure(it))]
 
 const unread = new Set([...hand, ...wood])
-const misreadings = []
 
 function expectToRead(where, words, alphabet, expected) {
   const seen = words.map(letters => read(letters, alphabet)).join(" | ")
-  if (seen !== expected.join(" | ")) misreadings.push({ where, seen, expected })
+  const right = expected.join(" | ")
+  if (seen !== right) report(where, `"${right}" looks like "${seen}"`)
   for (const specimen of alphabet) if (seen.includes(specimen.character)) unread.delete(specimen)
 }
 
@@ -38,8 +40,8 @@ async function checkBill(where, look, { line, past, priced, company }, isFolded)
 
 // Each line of wood type that's in the window has to look like what a screen reader is told.
 async function checkHeadlines(where, look, tab) {
-  const labels = await tab.run(() => [...document.querySelectorAll(":is(h1, h2) svg")].map(line => {
-    const { top, bottom } = line.getBoundingClientRect()
+  const labels = await tab.run(() => all(":is(h1, h2) svg").map(line => {
+    const { top, bottom } = box(line)
     return top >= 0 && bottom <= innerHeight ? line.ariaLabel.toUpperCase() : null
   }))
   const inView = (await look(":is(h1, h2) .face")).filter((_, at) => labels[at] !== null)
@@ -49,7 +51,7 @@ async function checkHeadlines(where, look, tab) {
 // Lettering is read in the document's order, so that has to be the order on the screen, too.
 async function checkColumns(tab) {
   const expectInOrder = (what, boxes) => {
-    const middles = boxes.filter(box => box.width > 0).map(box => box.x + box.width / 2)
+    const middles = boxes.filter(({ width }) => width > 0).map(({ x, width }) => x + width / 2)
     assert.deepEqual(middles, middles.toSorted((a, b) => a - b), `${what} is out of order`)
   }
 
@@ -89,9 +91,4 @@ await withTab(async tab => {
   }
 })
 
-for (const { where, seen, expected } of misreadings) {
-  console.error(`${where}: "${expected.join(" | ")}" looks like "${seen}"`)
-}
-
-assert.equal(misreadings.length, 0, "some lettering was misread")
 assert.deepEqual([...unread].map(({ character }) => character), [], "these were never read")

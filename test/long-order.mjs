@@ -2,10 +2,10 @@
 // Checks that a visitor's longest bill can be read beside the ring, in windows of every shape.
 import { withTab } from "./lib/browser.mjs"
 import { checkWindows, everySize } from "./lib/layout.mjs"
+import { pennyEach } from "./lib/orders.mjs"
 
 // Without the ten dearest wares, Mrs Pym needs all sixteen others.
-const order = "butter tea coffee ham salmon biscuits cheese peaches eggs cocoa"
-  .split(" ").map(ware => `${ware}.0.1`).join("_")
-const bills = [[{ order }, 27, everySize]]
+const dearest = "butter tea coffee ham salmon biscuits cheese peaches eggs cocoa".split(" ")
+const bills = [[pennyEach(dearest), 27, everySize]]
 
 await withTab(tab => checkWindows(tab, bills), { isForPhotographs: false })

@@ -2,6 +2,7 @@
 // Checks what the spotlight darkens, by comparing photographs with it and without it.
 import assert from "node:assert/strict"
 import { phone, withTab } from "./lib/browser.mjs"
+import { all } from "./lib/in-page.mjs"
 import { brightening } from "./lib/picture.mjs"
 import { scrollTo } from "./lib/stops.mjs"
 
@@ -22,8 +23,7 @@ await withTab(async tab => {
 
   // The last penny is halfway up the ladder.
   const dimmingOf = await dimmingAt(tab, 208)
-  const board = await tab.run(() =>
-    [...document.querySelectorAll(".scoreboard .wood-type")].map(figure => figure.ariaLabel))
+  const board = await tab.run(() => all(".scoreboard .wood-type").map(figure => figure.ariaLabel))
   assert.deepEqual(board, ["0", "19", "12"])
   assert.equal((await dimmingOf(".stage .shilling text")).filter(it => it > 3).length, 19)
   assert(isLit((await dimmingOf(".stage .penny text")).at(-1)), "the last penny is in the dark")

@@ -2,14 +2,14 @@
 // Checks that the face of each wood letter stands out from what it's printed on.
 import assert from "node:assert/strict"
 import { laptop, withTab } from "./lib/browser.mjs"
+import { all } from "./lib/in-page.mjs"
 import { contrast } from "./lib/picture.mjs"
+import { report } from "./lib/report.mjs"
 
 // Returns the least contrast of any letter in one of the page's headings.
 async function faintestIn(tab, at) {
-  await tab.run(async at => {
-    document.querySelectorAll("h1, h2")[at].closest(".act, h1, footer h2").scrollIntoView()
-    for (let frame = 0; frame < 4; frame++) await new Promise(requestAnimationFrame)
-  }, at)
+  await tab.run(at => all("h1, h2")[at].closest(".act, h1, footer h2").scrollIntoView(), at)
+  await tab.settle(4)
   const contrastIn = contrast(await tab.photograph(), await tab.photographWithout(".face"))
   const { parts } = (await tab.find("h1, h2", ".face path"))[at]
   return Math.min(...parts.filter(box => box.width > 0).map(contrastIn))
@@ -20,16 +20,13 @@ await withTab(async tab => {
 
   // A face has to do without the help of its outline and its shadow.
   await tab.addStyles(".shade { display: none } .face { stroke: none }")
-  const titles = await tab.run(() => [...document.querySelectorAll("h1, h2")]
-    .map(heading => [...heading.querySelectorAll("svg")].map(line => line.ariaLabel).join(" ")))
+  const titles = await tab.run(() => all("h1, h2")
+    .map(heading => all("svg", heading).map(line => line.ariaLabel).join(" ")))
   const placards = ["One shilling!", "Nineteen shillings and elevenpence", "The Pound!"]
   assert(placards.every(title => titles.includes(title)))
 
-  const faint = []
   for (const title of new Set(titles)) {
     const least = await faintestIn(tab, titles.indexOf(title))
-    if (!(3 <= least && least <= 21)) faint.push(`${title}: ${least.toFixed(1)} to 1`)
+    if (!(3 <= least && least <= 21)) report(title, `${least.toFixed(1)} to 1`)
   }
-
-  assert(faint.length === 0, faint.join("\n"))
 })

@@ -6,12 +6,21 @@ import { mkdtemp, readFile, rm } from "node:fs/promises"
 import { createServer } from "node:http"
 import { tmpdir } from "node:os"
 import { extname, join } from "node:path"
+import * as inPage from "./in-page.mjs"
 import { decodePng } from "./picture.mjs"
+import { report } from "./report.mjs"
 
 export const laptop = { width: 1280, height: 800, deviceScaleFactor: 1, mobile: false }
 export const phone = { width: 390, height: 800, deviceScaleFactor: 2, mobile: true }
 
+// These name a bill and a window in a report.
+export const nameOfBill = bill => bill.order ?? `seed ${bill}`
+export const nameOfWindow = ({ width, height, mobile }) =>
+  `${width}x${height} on a ${mobile ? "phone" : "laptop"}`
+
 const contentTypes = { ".html": "text/html", ".js": "text/javascript", ".svg": "image/svg+xml" }
+
+const helpers = Object.entries(inPage).map(([name, code]) => `const ${name} = ${code};`).join("")
 
 // Runs `steps` with a tab, and then stops the browser and the server.
 export async function withTab(steps, { isForPhotographs = true } = {}) {
@@ -128,15 +137,38 @@ class Tab {
     return this.send("Emulation.setEmulatedMedia", { features })
   }
 
-  // Calls `code` in the page.
+  // Calls `code` in the page, where it can use what in-page.mjs exports.
   async run(code, ...values) {
     const { result, exceptionDetails } = await this.send("Runtime.evaluate", {
-      expression: `(${code})(...${JSON.stringify(values)})`,
+      expression: `{ ${helpers} (${code})(...${JSON.stringify(values)}) }`,
       awaitPromise: true,
       returnByValue: true,
     })
     if (exceptionDetails) throw new Error(exceptionDetails.exception.description)
     return result.value
+  }
+
+  // Calls `check(expect, ...values)` in the page, and reports the faults that it finds.
+  async check(where, check, ...values) {
+    const faults = await this.run(`(...values) => faultsIn(${check}, ...values)`, ...values)
+    if (faults.length > 0) report(where, faults.join(", "))
+  }
+
+  settle(frames = 10) {
+    return this.run(async frames => {
+      for (let frame = 0; frame < frames; frame++) await new Promise(requestAnimationFrame)
+    }, frames)
+  }
+
+  // Presses each control in turn, wherever it is, and lets the page settle after each.
+  async press(...selectors) {
+    for (const selector of selectors) {
+      await this.run(selector => {
+        document.querySelector(selector).focus()
+        document.querySelector(selector).click()
+      }, selector)
+      await this.settle()
+    }
   }
 
   async photograph() {

@@ -1,6 +1,7 @@
 // Measures a finished bill and the ring beside it, in windows of every shape.
 import assert from "node:assert/strict"
-import { laptop } from "./browser.mjs"
+import { laptop, nameOfBill, nameOfWindow } from "./browser.mjs"
+import { all, box, fontSizeOf, isInLine, overlaps, scrollsSideways } from "./in-page.mjs"
 import { finale, scrollTo } from "./stops.mjs"
 
 // These have the least that README.md allows, both sides of each change of layout, and extremes.
@@ -10,40 +11,33 @@ export const everySize = widths
   .flatMap(width => heights.map(height => [width, height]))
   .filter(([width, height]) => width >= 480 || height >= 480)
 
-// Runs in the page once the bill is paid, and returns what a visitor would find hard to read.
-function hardToRead() {
-  const all = (selector, within = document) => [...within.querySelectorAll(selector)]
-    .filter(element => element.checkVisibility())
-  const box = element => element.getBoundingClientRect()
-  const boxes = (selector, within) => all(selector, within).map(box)
-  const isInLine = (a, b) => a.left < b.right && b.left < a.right
-  const overlaps = (a, b) => isInLine(a, b) && a.top < b.bottom && b.top < a.bottom
-
-  const faults = new Set()
-  const expect = (isRight, fault) => isRight || faults.add(fault)
+// Runs in the page once the bill is paid, and checks that nothing is hard to read.
+function hardToRead(expect) {
+  const shown = (selector, within) => all(selector, within).filter(part => part.checkVisibility())
+  const boxes = (selector, within) => shown(selector, within).map(box)
 
   // The stamp comes down from a height, which takes 180 ms. At 180 its animation would be gone.
   const landed = 179.99
   const holdStampAt = time => {
-    for (const stamp of all(".stamp")) stamp.getAnimations()[0].currentTime = time
+    for (const stamp of shown(".stamp")) stamp.getAnimations()[0].currentTime = time
   }
   holdStampAt(landed)
 
   // The bill by the ring comes first, and then any at the foot of the poster.
-  const papers = all(".paper")
-  const linesShown = paper => all(".entry", paper)
+  const papers = shown(".paper")
+  const linesShown = paper => shown(".entry", paper)
     .filter(line => box(line).top > box(line.parentElement).top - 1)
-  const lineCount = document.querySelectorAll(".price").length
+  const lineCount = all(".price").length
   expect(papers.some(paper => linesShown(paper).length === lineCount), "no bill is whole")
 
   for (const paper of papers) {
     expect(linesShown(paper).length >= 2, "the last two lines aren't shown")
-    const sizes = all("*", paper).map(element => parseFloat(getComputedStyle(element).fontSize))
+    const sizes = shown("*", paper).map(fontSizeOf)
     expect(Math.min(...sizes) >= 10, "some writing is under 10 px")
 
     const [stamp] = boxes(".stamp", paper)
-    const rows = [...linesShown(paper), ...all(".total", paper)]
-    for (const words of rows.flatMap(row => all(".handwriting", row))) {
+    const rows = [...linesShown(paper), ...shown(".total", paper)]
+    for (const words of rows.flatMap(row => shown(".handwriting", row))) {
       expect(box(words).right <= box(words.parentElement).right, "a column overflows")
       expect(!overlaps(box(words), stamp), "the stamp covers some writing")
     }
@@ -77,18 +71,15 @@ function hardToRead() {
 
   for (const time of [0, 60, 120, landed]) {
     holdStampAt(time)
-    expect(document.documentElement.scrollWidth <= clientWidth, `it scrolls sideways at ${time} ms`)
+    expect(!scrollsSideways(document.documentElement), `it scrolls sideways at ${time} ms`)
     const [stamp] = boxes(".bill .stamp")
     const figures = boxes(".bill [role=group] .handwriting")
     expect(!figures.some(figure => overlaps(figure, stamp)), "the stamp comes down over a figure")
   }
-
-  return [...faults]
 }
 
 // Each of `bills` has a seed or an order, its number of lines, and the sizes to try it at.
 export async function checkWindows(tab, bills, font = 16) {
-  const found = []
   for (const [bill, lines, sizes] of bills) {
     await tab.open(bill, laptop, "no-preference")
     await tab.setFontSize(font)
@@ -98,14 +89,11 @@ export async function checkWindows(tab, bills, font = 16) {
     // A phone's scroll bar takes no room, and a laptop's takes some of the width.
     for (const mobile of [true, false]) {
       for (const [width, height] of sizes) {
-        await tab.resize({ width, height, mobile, deviceScaleFactor: 1 })
+        const device = { width, height, mobile, deviceScaleFactor: 1 }
+        await tab.resize(device)
         await scrollTo(tab, { ...finale.at(-1), line: lines - 1 })
-        const faults = await tab.run(hardToRead)
-        const where = `${bill.order ?? `seed ${bill}`}, ${width}x${height} on a ${mobile ? "phone" : "laptop"}`
-        if (faults.length > 0) found.push(`${where}: ${faults.join(", ")}`)
+        await tab.check(`${nameOfBill(bill)}, ${nameOfWindow(device)}`, hardToRead)
       }
     }
   }
-
-  assert(found.length === 0, [...found, `${found.length} windows have faults`].join("\n"))
 }

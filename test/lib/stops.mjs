@@ -1,4 +1,5 @@
 // The places at which seed 1's show is photographed, and what a visitor should find at each.
+import { all, box } from "./in-page.mjs"
 
 // The prices are in pence, and were copied from the bill by hand.
 export const bill = [
@@ -42,12 +43,12 @@ export const someWares = [...stopsAt(1), ...stopsAt(10)]
 // Scrolls to a stop, and waits until the ring and the bill have stopped changing.
 export function scrollTo(tab, { line, past }) {
   return tab.run(async (line, past) => {
-    const acts = [...document.querySelectorAll(".act")]
+    const acts = all(".act")
     const call = acts.filter(act => act.querySelector(".price"))[line]
     const length = acts
       .slice(0, acts.indexOf(call))
       .reduce((sum, act) => sum + parseFloat(act.style.getPropertyValue("--length")), past)
-    const start = document.querySelector("#show").getBoundingClientRect().y
+    const start = box(document.querySelector("#show")).y
     const pinned = document.querySelector("#pinned")
     scrollBy(0, Math.round(start + length * pinned.offsetHeight / 100))
 
