@@ -1,5 +1,7 @@
 @import "stet/look";
 
+/* These are the colours and the shared parts. src/app.css has the layouts, and Play's lane. */
+
 @palette { color: #a8171c }
 
 :root {
@@ -13,30 +15,6 @@
   --font-heading: var(--font-sans);
   --font-ring: "Times New Roman", "Liberation Serif", serif;
   --border-width: clamp(8px, 1.8vw, 30px);
-  /* Nothing on the bill is under 10px. The extra is because a drawing's size is rounded down. */
-  --least-writing: 10.1px;
-  /* Play grows with the browser's font only as far as there's room beside the ring. */
-  --play-font: min(0.95rem, max(15.2px, 3vw));
-  --play-width: calc(7.4 * var(--play-font));
-  /* It stays in its corner while the title and the encore scroll by. So it needs a lane at one side
-     of them, besides their padding of 4vw. */
-  --left-lane: 0px;
-  --right-lane: calc(var(--play-width) + 18px - 4vw);
-  --clear-width: calc(100cqw - var(--left-lane) - var(--right-lane));
-}
-
-/* autoplay.css has the same query, to put Play in the other corner. */
-@media (orientation: portrait), (max-width: 600px) and (min-height: 480px) {
-  :root {
-    --play-width: 44px;
-    --left-lane: calc(var(--play-width) + 10px - 4vw);
-    --right-lane: 0px;
-  }
-}
-
-/* These windows are too small for that, so the bill shrinks with the rest of the poster. */
-@media (width < 280px), (width < 480px) and (height < 480px) {
-  :root { --least-writing: 0px; }
 }
 
 html, body { background: var(--deep-red); }

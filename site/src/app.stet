@@ -1,7 +1,7 @@
 import site
 import ./autoplay { PlayButton }
 import ./order_form { OrderDialog }
-import ./paper { Paper, is_long }
+import ./paper { Paper }
 import ./performance
 import ./poster/encore { Encore }
 import ./poster/masthead { Masthead }
@@ -11,13 +11,20 @@ import ./ring/stage { Stage }
 const config = site.Config { base: "./" }
 
 view Page() {
-  <main class="poster light" on.keydown={autoplay.hear_key(event.key)}>
+  // No seed's bill has more than 19 lines, but a visitor's may have 27, and needs a taller window.
+  live is_bill_long = performance.bill.lines.size > 19
+
+  <main
+    class="poster light"
+    class.long-bill={@is_bill_long}
+    on.keydown={autoplay.hear_key(event.key)}
+  >
     <Masthead/>
     <div id="show" tabindex="-1">
       <PlayButton/>
       <div id="pinned">
         <div class="ring"><Stage bill={performance.bill} frame={performance.frame}/></div>
-        <div class="bill" class.long={is_long(performance.bill)}>
+        <div class="bill">
           <Paper
             bill={performance.bill}
             number={performance.serial}

@@ -6,8 +6,9 @@ const windows_a_second = 0.42
 
 var is_playing = false
 
+// app.css puts it in its corner.
 pub view PlayButton() {
-  <button class="ticket" on.click={@is_playing = not @is_playing}>
+  <button class="ticket play" on.click={@is_playing = not @is_playing}>
     <Icon name={if @is_playing { icons.pause } else { icons.play }}/>
     <span>
       if @is_playing { "Pause" } else { "Play" }

@@ -115,8 +115,8 @@ hr {
 }
 
 /* Where there's no room for the whole bill, the one by the ring is folded to its last two lines.
-   encore.css has the same query, to show it whole. */
-@media (orientation: portrait), (max-width: 600px), (max-height: 520px) {
+   app.css says where that is. */
+@container folded (width > 0) {
   .folding { padding: 0.2em 0.8em var(--room-for-stamp); rotate: 0.4deg; }
   .folding header, .folding .blank { display: none; }
   .folding .entry { flex: none; }
@@ -130,15 +130,5 @@ hr {
   }
 
   /* Earlier lines are hidden, and not clipped, since a letter's tail hangs into the line below. */
-  .folding .entry:has(+ .entry + .entry) { opacity: 0; }
-}
-
-/* A long bill is folded in just the same way, but sooner. */
-@media (max-height: 649px) {
-  .folding.long { padding: 0.2em 0.8em var(--room-for-stamp); rotate: 0.4deg; }
-  .folding.long header, .folding.long .blank { display: none; }
-  .folding.long .entry { flex: none; }
-  .folding.long .stamp { right: 5em; bottom: 0.1em; font-size: 1.15em; }
-  .folding.long ol { display: flex; flex-direction: column; justify-content: flex-end; height: 3.2em; }
-  .folding.long .entry:has(+ .entry + .entry) { opacity: 0; }
+  .folding .earlier { opacity: 0; }
 }

@@ -5,15 +5,12 @@ import ./rules/cast { Frame }
 import ./rules/ink { Ink, entries_at }
 import ./rules/money { pence_per_shilling }
 
-// No seed's bill has more than 19 lines, but a visitor's may have 27, and needs a taller window.
-pub fn is_long(bill: Bill) -> Bool { bill.lines.size > 19 }
-
 // A visitor's own bill has no number.
 pub view Paper(bill: Bill, number: Int?, frame: Frame, can_fold: Bool = false) {
   entries = entries_at(bill, frame)
   company = frame.company()
 
-  <section class="paper" class.folding={can_fold} class.long={is_long(bill)} aria-label="The bill">
+  <section class="paper" class.folding={can_fold} aria-label="The bill">
     <header>
       <p class="shop">"J. Tupper"</p>
       <p class="trade">"Family Grocer & Tea Dealer"</p>
@@ -30,7 +27,12 @@ pub view Paper(bill: Bill, number: Int?, frame: Frame, can_fold: Bool = false) {
     <ol>
       for at in 0..bill.lines.size {
         if entries.get(at) is some(entry) {
-          <Entry line={entry.line} ink={entry.ink} ruled={entry.ruled}/>
+          <Entry
+            line={entry.line}
+            ink={entry.ink}
+            ruled={entry.ruled}
+            is_earlier={at < entries.size - 2}
+          />
         } else {
           <li class="ruled blank" aria-hidden="true">
             for _ in 0..4 { <span></span> }
@@ -54,8 +56,9 @@ pub view Paper(bill: Bill, number: Int?, frame: Frame, can_fold: Bool = false) {
   </section>
 }
 
-view Entry(line: Line, ink: Ink, ruled: F64) {
-  <li class="ruled entry">
+// A folded bill hides the lines that are earlier than its last two.
+view Entry(line: Line, ink: Ink, ruled: F64, is_earlier: Bool) {
+  <li class="ruled entry" class.earlier={is_earlier}>
     <span><Handwriting text={line.item.as_written()} written={ink.ware}/></span>
     <span></span>
     <Figure count={line.price / pence_per_shilling} unit="shillings" written={ink.price}/>

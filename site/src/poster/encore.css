@@ -40,10 +40,6 @@ h2 {
   font-size: min(1.05rem, var(--clear-width) / 17.2);
 }
 
-@media (orientation: portrait), (max-width: 600px), (max-height: 520px) {
+@container folded (width > 0) {
   .receipt { display: block; }
-}
-
-@media (max-height: 649px) {
-  .receipt.long { display: block; }
 }

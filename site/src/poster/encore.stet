@@ -1,12 +1,12 @@
 import ../autoplay
 import ../lettering/wood_type { WoodType }
 import ../order_form { OrderButton }
-import ../paper { Paper, is_long }
+import ../paper { Paper }
 import ../performance
 
 pub view Encore() {
   <footer class="encore sunburst">
-    <div class="receipt" class.long={is_long(performance.bill)}>
+    <div class="receipt">
       <Paper bill={performance.bill} number={performance.serial} frame={performance.final_frame}/>
     </div>
     <p class="billing">"{performance.bill.lines.size} purchases, one elephant"</p>

@@ -92,7 +92,8 @@ h1 span { display: block; }
   .high-wire { width: 112%; margin-block: 1svh; }
 }
 
-/* The notice keeps clear of the Play button, when autoplay.css has that at the top. */
-@media (orientation: portrait), (max-width: 600px) and (min-height: 480px) {
-  .apology { margin-left: 46px; padding-inline: 0.5em; }
+/* Where Play is at the top, the notice starts a button's width further in. That's a little wider than
+   Play's lane, which narrows as the title's padding grows. */
+@container stacked (width > 0) {
+  .apology { margin-left: calc(var(--play-width) + 2px); padding-inline: 0.5em; }
 }

@@ -94,7 +94,8 @@ h2 span:last-child { color: var(--gold); }
 .feat h2 { --type-shade: var(--cream); color: var(--teal); }
 .feat h2 span:last-child { color: var(--red); }
 
-@media (orientation: portrait), (max-width: 600px) and (min-height: 480px) {
+/* app.css says which windows are stacked. */
+@container stacked (width > 0) {
   .act { --cue: 80svh; }
   .act:first-child { padding-top: 71svh; }
   .headline { top: 71svh; gap: 0.35em; padding-block: 0.9em; }
