@@ -1,6 +1,6 @@
 // The page's state, which is the seed or the order in its address, and how far the show has got.
 import router
-import ./rules/address { with_seed }
+import ./rules/address
 import ./rules/bill { Bill }
 import ./rules/order { Order }
 import ./rules/show { scenes_of }
@@ -15,18 +15,10 @@ var scrolled = 0.0
 var playhead = 0.0
 live target = timeline.playhead_at(@scenes, @scrolled)
 
-live given_seed = router.query("seed")?.to_int()
-pub live seed = @given_seed else @spare_seed
-
-live is_ticked = router.query("meat") == "no"
-
-pub live order = if router.query("order") is some(text) {
-  Order.decode(text)?.with_tick(@is_ticked)
-} else {
-  none
-}
-
-pub live is_order_unreadable = router.query("order") is not none and @order is none
+live request = address.read(name => router.query(name))
+pub live seed = @request.seed else @spare_seed
+pub live order = @request.order
+pub live is_order_unreadable = @request.is_order_unreadable
 
 pub live bill = if @order is some(order) { Bill.for_order(order) } else { Bill(@seed) }
 pub live serial = if @order is none { some(@seed) } else { none }
@@ -39,13 +31,12 @@ fn random_seed() -> Int { 1 + Random.below(9999) }
 pub fn take_another_bill() {
   var next = random_seed()
   while next == @seed { next = random_seed() }
-  router.step("?seed={next}")
+  router.step(address.of_seed(next))
   rewind()
 }
 
 pub fn take_order(new_order: Order) {
-  text = new_order.encode()
-  router.step(if new_order.is_meatless { "?order={text}&meat=no" } else { "?order={text}" })
+  router.step(address.of_order(new_order))
   rewind()
 }
 
@@ -60,14 +51,12 @@ pub fn rewind() {
 // With the seed in the address, a reload or a link shows the same bill. An unreadable order is left
 // there, so that its notice stays up and it can be mended.
 task show_seed_in_address {
-  run while @given_seed is none and @order is none
+  run while @request.seed is none and @order is none
 
   if @is_order_unreadable {
-    router.replace(
-      safe_href(with_seed(router.url, @spare_seed)) else panic("a query is a safe link")
-    )
+    router.replace(address.of_unreadable_order(router.url, @spare_seed))
   } else {
-    router.replace("?seed={@spare_seed}")
+    router.replace(address.of_seed(@spare_seed))
   }
 }
 

@@ -1,7 +1,7 @@
 // What the page tests share. Each other file here has the tests of one subject.
 import test_tabs { BrowserTab, css, open_blank_tab, open_tab, wait }
+import ../rules/address { decode }
 import ../rules/bill { Bill }
-import ../rules/order { Order }
 import ../rules/show { Move, Scene, scenes_of }
 import ../rules/timeline
 
@@ -38,8 +38,7 @@ pub fn scenes_in(tab: BrowserTab) -> List<Scene> {
   if address.strip_prefix("/?seed=")?.to_int() is some(seed) { return scenes_of(Bill(seed)) }
 
   (text, tick) = (address.strip_prefix("/?order=") else panic("that's no bill")).cut('&')
-  order =
-    Order.decode(text.percent_decode() else panic("that's not text"))?.with_tick(tick == "meat=no")
+  order = decode(text.percent_decode() else panic("that's not text"))?.with_tick(tick == "meat=no")
   scenes_of(Bill.for_order(order else panic("that order is refused")))
 }
 

@@ -99,21 +99,6 @@ pub fn Order.rows(self) -> List<Row> {
   })
 }
 
-// This is an order's form in the address, as in `goose.12.6_plum pudding.3.9`.
-pub fn Order.encode(self) -> Text {
-  @rows().map(row => "{row.name}.{row.shillings}.{row.pence}").join("_")
-}
-
-pub fn Order.decode(text: Str) -> Order? {
-  var rows = List<Row>()
-  for line in text.split('_') {
-    [name, shillings, pence] = line.split('.').list() else return none
-    rows.push(Row { name, shillings, pence })
-  }
-
-  Order.read(rows)
-}
-
 pub fn order_fault(rows: [Row]) -> OrderFault? {
   lines = rows.count(row => not row.is_blank())
   if lines == 0 { return :no_lines }

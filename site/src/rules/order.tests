@@ -59,38 +59,3 @@ test "an order has one to ten lines, and comes to 19s 11d at most" {
 test "the total so far has every price that can be read" {
   expect total_so_far([row("", "1", "2"), row("tea", "3", "12"), row("café", "", "5")]) == 19
 }
-
-test "an order comes back the same from the address, and from the form" (
-  lines: List<(List<u8>, u8)>,
-) {
-  alphabet = "aZ7 -&'’".chars.list()
-  rows = [row("hat", "1", "")] + lines[..min(9, lines.size)].map(
-    ((letters, pence)) => row(
-      "{letters[..min(17, letters.size)].map(letter => "{alphabet[letter % 8]}").join("")}x",
-      "{pence % 2}",
-      "{1 + pence % 11}",
-    )
-  )
-  order = Order.read(rows) else panic("that order is refused")
-  expect Order.decode(order.encode()) == order and Order.read(order.rows()) == order
-}
-
-test "an address is held to the form's rules" {
-  expect Order.decode("Goose.12.6_1 lb tea..8")?.encode() == "goose.12.6_1 lb tea.0.8"
-  eleven_lines = List.filled(11, "tea.0.1").join("_")
-  for text in [
-    "",
-    "..",
-    "tea",
-    "tea.1",
-    "tea.1.4.5",
-    "tea.1.0_",
-    "tea.0.12",
-    "tea.20.0",
-    "hat.15.0_boots.5.0",
-    "a<b.1.0",
-    eleven_lines,
-  ] {
-    expect Order.decode(text) is none
-  }
-}
