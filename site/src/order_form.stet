@@ -4,10 +4,9 @@ import widgets/dialog
 import ./autoplay
 import ./lettering/wood_type { WoodType }
 import ./performance
-import ./rules/money { in_figures }
-import ./rules/order {
-  Order, OrderFault, Row, RowFault, longest_name, most_lines, most_pence, order_fault, total_so_far,
-}
+import ./rules/money { in_figures, penny_short }
+import ./rules/order { Order, OrderFault, Row, RowFault, most_lines, order_fault, total_so_far }
+import ./rules/purchase { longest_name }
 import ./scrolling { Place, box }
 
 type Field = name | shillings | pence
@@ -253,12 +252,12 @@ fn explain_order(fault: OrderFault) -> Text {
 
 fn tally(rows: [Row]) -> Text {
   total = total_so_far(rows)
-  balance = if total > most_pence {
-    "which is {in_figures(total - most_pence)} over"
-  } else if total == most_pence {
+  balance = if total > penny_short {
+    "which is {in_figures(total - penny_short)} over"
+  } else if total == penny_short {
     "with nothing left"
   } else {
-    "with {in_figures(most_pence - total)} left"
+    "with {in_figures(penny_short - total)} left"
   }
 
   unread = rows.count(row => row.price() is none)

@@ -1,4 +1,4 @@
-import ../rules/order { Name }
+import ../rules/purchase { Name }
 import ../rules/wares { Ware }
 import ./pen_strokes { strokes }
 import ./wood_blocks { block }

@@ -1,4 +1,5 @@
 import ./samples { bill_of, order_of }
+import ./shelves { shelves }
 
 test "a bill opens with the staples, repeats nothing, and is a penny short" (seed: Int) {
   lines = Bill(seed).lines
@@ -19,9 +20,6 @@ test "every digit and every bit of a seed changes the bill" (seed: u16) {
   for power in 0..19 { expect Bill(Int(seed) - 10.pow(power)).lines != lines }
   for power in 0..63 { expect Bill(Int(seed) + 2.pow(power)).lines != lines }
 }
-
-// The shelf can't run out before the basket is full.
-expect cheapest(staples) + cheapest(sundries) >= full_basket
 
 fn as_written(bill: Bill) -> List<(Text, Int)> {
   bill.lines.map(line => (line.item.as_written(), Int(line.price)))

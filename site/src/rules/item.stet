@@ -1,5 +1,5 @@
 // What a line of the bill is for.
-import ./order { Name }
+import ./purchase { Name }
 import ./wares { Shape, Ware }
 
 pub type Item = stocked(Ware) | ordered(Name)

@@ -4,6 +4,9 @@ pub const pence_per_shilling = 12
 pub const shillings_per_pound = 20
 pub const pence_per_pound = pence_per_shilling * shillings_per_pound
 
+// This is 19s 11d, which every bill reaches before its matches, and which no order may pass.
+pub const penny_short = pence_per_pound - 1
+
 // Nothing in the shop is free, and nothing costs as much as a pound.
 pub type Price = Int where 1 <= it < pence_per_pound
 

@@ -1,17 +1,9 @@
 // A visitor's own order, and how it's read from what they typed.
-import ./bill { most_without_meat }
-import ./money { Price, pence_per_pound, pence_per_shilling, shillings_per_pound }
+import ./making_up { most_without_meat }
+import ./money { Price, pence_per_shilling, penny_short, shillings_per_pound }
+import ./purchase { Name, Purchase, can_write, cost, longest_name }
 
 pub const most_lines = 10
-pub const longest_name = 18
-pub const most_pence = pence_per_pound - 1
-
-// This is a name as the grocer writes it.
-pub type Name = Text where 1 <= it.size <= longest_name and it.bytes.all(byte => can_write(byte))
-
-fn can_write(byte: u8) -> Bool { byte is 'a'..='z' | '0'..='9' | ' ' | '-' | '&' | '\'' }
-
-pub data Purchase { name: Name, price: Price }
 
 // If it `is_meatless`, Mrs Pym adds no meat or fish. The visitor's own purchases may be anything.
 pub type Order { pub readonly purchases: List<Purchase>, pub readonly is_meatless: Bool = false }
@@ -20,8 +12,6 @@ pub type Order { pub readonly purchases: List<Purchase>, pub readonly is_meatles
   claim if @is_meatless {
     cost(@purchases) + most_without_meat(@purchases) >= 19 * 12 + 11
   }
-
-pub fn cost(purchases: [Purchase]) -> Int { purchases.sum(purchase => Int(purchase.price)) }
 
 // These are the three boxes of one line on the form, just as they were typed.
 pub data Row { name: Text = "", shillings: Text = "", pence: Text = "" }
@@ -87,7 +77,7 @@ pub fn Order.with_tick(self, is_meatless: Bool) -> Order? {
 // Returns the pence that would still be wanting if Mrs Pym bought all that she could but meat and
 // fish.
 pub fn Order.wanting_without_meat(self) -> Int? {
-  pence = most_pence - cost(@purchases) - most_without_meat(@purchases)
+  pence = penny_short - cost(@purchases) - most_without_meat(@purchases)
   if pence > 0 { pence } else { none }
 }
 
@@ -104,7 +94,7 @@ pub fn order_fault(rows: [Row]) -> OrderFault? {
   if lines == 0 { return :no_lines }
   if lines > most_lines { return :too_many_lines }
   total = total_so_far(rows)
-  if total > most_pence { :over(total - most_pence) } else { none }
+  if total > penny_short { :over(total - penny_short) } else { none }
 }
 
 // This counts every price that can be read, whether or not its line has a name yet.
