@@ -54,14 +54,15 @@ pub fn shelves_for(purchases: [Purchase], is_meatless: Bool) -> List<Ware> {
 fn shelves_without(purchases: [Purchase], stock: [Ware]) -> List<Ware> {
   proved require is_stocked(stock, 0) and every ware: Ware { stock.count_of(ware) <= 1 }
   claim is_stocked(result, purchases.size)
-  claim modest_worth(result) >= modest_worth(stock) - 23 * purchases.size
+  claim modest_worth(result) >= modest_worth(stock) - modest_price * purchases.size
   claim every ware: Ware {
     result.count_of(ware) == if is_named(ware, purchases) { 0 } else { stock.count_of(ware) }
   }
 
   var shelf: List<Ware> = stock
   for done, purchase in purchases {
-    invariant is_stocked(shelf, done) and modest_worth(shelf) >= modest_worth(stock) - 23 * done
+    invariant is_stocked(shelf, done)
+      and modest_worth(shelf) >= modest_worth(stock) - modest_price * done
     invariant every ware: Ware {
       shelf.count_of(ware)
         == if is_named(ware, purchases[..done]) { 0 } else { stock.count_of(ware) }
@@ -95,20 +96,22 @@ pub fn top_up(shortfall: Int, take shelf: List<Ware>, edit rng: Rng) -> List<War
     }
 
     invariant shortfall <= dearest(basket) + dearest(shelf) + 12
-    invariant basket.size <= 16 and dearest(basket) >= 22 * basket.size - 106 + thrift(shelf)
+    invariant basket.size <= 16
+      and dearest(basket) >= par * basket.size - whole_thrift + thrift(shelf)
 
-    // Every price can rise by threepence. So each ware that she takes leaves her able to afford a
-    // dearer one, for as long as more than a shilling is wanting.
+    // Every price can rise. So each ware that she takes leaves her able to afford a dearer one, for
+    // as long as more than a shilling is wanting.
     invariant cheapest(basket) <= shortfall
-      and dearest(basket) >= cheapest(basket) + 3 * basket.size
-    invariant within(13, shelf) >= 1 - basket.size and within(15, shelf) >= 6 - basket.size
+      and dearest(basket) >= cheapest(basket) + least_rise * basket.size
+    invariant within(first_budget, shelf) >= within_first_budget - 10 - basket.size
+      and within(second_budget, shelf) >= within_second_budget - 10 - basket.size
     decreases shelf.size
 
     left = shortfall - cheapest(basket)
     at = shelf.find_where(ware => ware.low <= left) else {
-      prove shelf.size == 0 or left < 26
-      prove left < 13 or within(13, shelf) == 0
-      prove left < 15 or within(15, shelf) == 0
+      prove shelf.size == 0 or left < budget_for_anything
+      prove left < first_budget or within(first_budget, shelf) == 0
+      prove left < second_budget or within(second_budget, shelf) == 0
       prove shortfall - dearest(basket) <= 12
       prove not basket.has(:sweets)
       basket.push(:sweets)
@@ -122,16 +125,46 @@ pub fn top_up(shortfall: Int, take shelf: List<Ware>, edit rng: Rng) -> List<War
   basket
 }
 
+// The rest of this file is only for the proofs, which show that Mrs Pym can make up any order, in
+// 16 lines at most, whichever ten wares the visitor has named.
+//
+// The figures that depend on prices are worked out from wares.stet, so change a price there and run
+// `stet prove`. If that fails, the comments below say what the shop has run short of.
+
+// She turns to sweets when she can afford nothing else, and they cover a shilling at most. So she
+// has to find a ware for as long as more than that is wanting. For her first ware, that may leave
+// her only 13d to spend. Each one in her basket can rise in price by 3d or more, so she has at
+// least 16d for her second, and by her sixth she can afford anything.
+const least_rise = shelves.map(ware => ware.high - ware.low).min() else panic("no wares")
+const first_budget = Int(Ware.sweets.high) + 1
+const second_budget = first_budget + least_rise
+const budget_for_anything = shelves.map(ware => Int(ware.low)).max() else panic("no wares")
+
+// So after ten wares have gone, there has to be one left within the first budget, and five within
+// the second. The meatless shelves have fewest, with 11 and 16 to begin with.
+const within_first_budget = meatless_shelves.count(ware => ware.low <= first_budget)
+const within_second_budget = meatless_shelves.count(ware => ware.low <= second_budget)
+
 // Counts the wares that can be had for so many pence.
 spec fn within(pence: Int, wares: [Ware]) -> Int { wares.count(ware => ware.low <= pence) }
 
-// Counting no ware at over 23d is what shows that even the ten dearest can be spared.
-spec fn modest_worth(wares: [Ware]) -> Int { wares.sum(ware => min(Int(ware.high), 23)) }
+// Any 16 wares have to be able to fill a bill. They're worth at least 16 times `par`, less all that
+// the shop's wares fall short of it, which is 106d. That makes 246d. `par` was chosen by hand, and
+// does best at about the 16th lowest of the wares' highest prices.
+const par = 22
+const whole_thrift = shelves.sum(ware => max(0, par - Int(ware.high)))
 
-// The less that wares fall short of 22d, the fewer of them it takes to fill a bill.
-spec fn thrift(wares: [Ware]) -> Int { wares.sum(ware => max(0, 22 - Int(ware.high))) }
+spec fn thrift(wares: [Ware]) -> Int { wares.sum(ware => max(0, par - Int(ware.high))) }
+
+// Even the ten dearest wares have to be spared. If none is counted at over `modest_price`, ten take
+// away ten times that at most. It was chosen by hand, and does best at about the tenth dearest.
+const modest_price = 23
+
+spec fn modest_worth(wares: [Ware]) -> Int { wares.sum(ware => min(Int(ware.high), modest_price)) }
 
 // This is the least that's left when so many wares have gone from the shelves.
 spec fn is_stocked(shelf: [Ware], gone: Int) -> Bool {
-  within(13, shelf) >= 11 - gone and within(15, shelf) >= 16 - gone and thrift(shelf) <= 106
+  within(first_budget, shelf) >= within_first_budget - gone
+    and within(second_budget, shelf) >= within_second_budget - gone
+    and thrift(shelf) <= whole_thrift
 }

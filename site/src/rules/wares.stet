@@ -16,7 +16,9 @@ pub type Shape =
   | matchbox
   | parcel
 
-// A believable price for the measure is anything from `low` to `high` pence.
+// A believable price for the measure is anything from `low` to `high` pence. If one changes,
+// `stet prove` says whether every bill can still be made, and making_up.stet explains what that
+// needs. It changes the bills of old links too, which the fingerprints in show.tests will notice.
 pub table Ware | measure: Str | low: Price | high: Price | shape: Shape {
   tea          | "1 lb"       | 22         | 34          | :caddy
   bacon        | "1 lb"       | 14         | 22          | :joint
