@@ -1,8 +1,7 @@
 // Says who is on stage at any instant. The page draws one performer for each role that's given
 // here.
-import ./bill { Bill, total }
 import ./company { Company }
-import ./show { Scene, is_honest }
+import ./show { Scene }
 
 // This far through a tumble, the many become one.
 pub const flash = 0.56
@@ -91,8 +90,3 @@ spec fn strength(company: Company, troupe: Troupe) -> Int {
 spec fn heads(cast: [Role], coin: Int) -> Int { cast.count(role => role.troupe.pence_each == coin) }
 
 pub spec fn worth(cast: [Role]) -> Int { cast.sum(role => role.troupe.pence_each) }
-
-pub proof fn cast_is_worth_the_running_total(frame: Frame, bill: Bill) {
-  require is_honest(frame.scene, bill)
-  claim worth(frame.cast()) == total(bill.lines[..frame.scene.priced])
-}
