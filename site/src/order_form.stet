@@ -5,7 +5,7 @@ import ./autoplay
 import ./lettering/wood_type { WoodType }
 import ./performance
 import ./rules/money { in_figures, penny_short }
-import ./rules/order { Order, OrderFault, Row, RowFault, most_lines, order_fault, total_so_far }
+import ./rules/order { Order, OrderFault, Row, RowFault, fault_with_tick, most_lines, total_so_far }
 import ./rules/purchase { longest_name }
 import ./scrolling { Place, box }
 
@@ -78,12 +78,7 @@ view OrderForm() {
 
   // Nobody is told off for a line that they're still writing.
   var has_tried = false
-
-  live wanting = if @has_tried and @is_meatless {
-    Order.read(@rows)?.wanting_without_meat()
-  } else {
-    none
-  }
+  live fault = if @has_tried { fault_with_tick(@rows, @is_meatless) } else { none }
 
   fn start() {
     if Order.read(@rows)?.with_tick(@is_meatless) is some(order) {
@@ -92,24 +87,13 @@ view OrderForm() {
     }
 
     @has_tried = true
-    for at, row in @rows {
-      fault = row.faults().first() else continue
-      Window.focus(id_of(field_with(fault), at))
-      return Window.scroll_into_view("line-{at}")
-    }
-
-    if order_fault(@rows) == :no_lines { Window.focus(id_of(:name, 0)) }
-    if @wanting is not none {
-      Window.focus("no-meat")
-      Window.scroll_into_view("no-meat")
-    }
+    go_to_first_fault(@rows, @fault)
   }
 
   fn add_line() {
     @lines.push(FormLine { id: @next_id })
     @next_id += 1
-    Window.focus(id_of(:name, @rows.size - 1))
-    Window.scroll_into_view("line-{@rows.size - 1}")
+    go_to_box(:name, @lines.size - 1)
   }
 
   fn remove_line(at: Int, press: PointerEvent) {
@@ -151,27 +135,41 @@ view OrderForm() {
         <input
           id="no-meat"
           type="checkbox"
-          aria-invalid={@wanting is not none}
+          aria-invalid={@fault is some(:needs_meat(_))}
           checked={edit @is_meatless}
         />
         "No meat or fish"
       </label>
     </div>
     <p class="tally" role="status">{tally(@rows)}</p>
-    if @has_tried and order_fault(@rows) is some(fault) {
-      <p class="fault" role="alert">{explain_order(fault)}</p>
-    }
-    if @wanting is some(pence) {
-      <p class="fault" role="alert">
-        "Mrs Pym can't make this up without meat or fish. "
-        "Add {in_figures(pence)} to the prices, or untick the box."
-      </p>
-    }
+    if @fault is some(fault) { <p class="fault" role="alert">{explain_order(fault)}</p> }
     <div class="buttons">
       <button class="ticket">"Start the show"</button>
       <button type="button" class="ticket" on.click={cancel()}>"Cancel"</button>
     </div>
   </form>
+}
+
+// Takes the focus to the first box that needs mending. If the total is over, no one box does.
+fn go_to_first_fault(rows: [Row], fault: OrderFault?) {
+  for at, row in rows {
+    if row.faults().first() is some(first) { return go_to_box(field_with(first), at) }
+  }
+
+  match fault {
+    some(:no_lines) => Window.focus(id_of(:name, 0))
+    some(:needs_meat(_)) => {
+      Window.focus("no-meat")
+      Window.scroll_into_view("no-meat")
+    }
+    else => {}
+  }
+}
+
+// Its whole line comes into view, with any explanation.
+fn go_to_box(field: Field, at: Int) {
+  Window.focus(id_of(field, at))
+  Window.scroll_into_view("line-{at}")
 }
 
 view OrderLine(
@@ -247,6 +245,8 @@ fn explain_order(fault: OrderFault) -> Text {
     :no_lines => "The order is blank. Write at least one line."
     :too_many_lines => "An order may have {most_lines} lines at most."
     :over(pence) => "The total may be 19s 11d at most. Take off {in_figures(pence)}."
+    :needs_meat(pence) => "Mrs Pym can't make this up without meat or fish. "
+      + "Add {in_figures(pence)} to the prices, or untick the box."
   }
 }
 

@@ -18,7 +18,7 @@ pub data Row { name: Text = "", shillings: Text = "", pence: Text = "" }
 
 pub type RowFault = no_name | odd_character | long_name | bad_shillings | bad_pence | no_price
 
-pub type OrderFault = no_lines | too_many_lines | over(pence: Int)
+pub type OrderFault = no_lines | too_many_lines | over(pence: Int) | needs_meat(pence: Int)
 
 // Returns the order, unless `Row.faults` or `order_fault` has something to say about it.
 pub fn Order.read(rows: [Row]) -> Order? {
@@ -95,6 +95,13 @@ pub fn order_fault(rows: [Row]) -> OrderFault? {
   if lines > most_lines { return :too_many_lines }
   total = total_so_far(rows)
   if total > penny_short { :over(total - penny_short) } else { none }
+}
+
+// Also finds a tick that has to be refused, which can only be told once the rest is right.
+pub fn fault_with_tick(rows: [Row], is_meatless: Bool) -> OrderFault? {
+  if order_fault(rows) is some(fault) { return fault }
+  if not is_meatless { return none }
+  :needs_meat(try Order.read(rows)?.wanting_without_meat())
 }
 
 // This counts every price that can be read, whether or not its line has a name yet.

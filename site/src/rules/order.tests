@@ -59,3 +59,12 @@ test "an order has one to ten lines, and comes to 19s 11d at most" {
 test "the total so far has every price that can be read" {
   expect total_so_far([row("", "1", "2"), row("tea", "3", "12"), row("café", "", "5")]) == 19
 }
+
+test "a tick is a fault only if Mrs Pym would need meat, and nothing else is wrong" {
+  dearest = "butter tea coffee biscuits cheese peaches eggs cocoa".words().list()
+  rows = dearest.map(ware => row(ware, "", "1"))
+  expect fault_with_tick(rows, true) == :needs_meat(15) and fault_with_tick(rows, false) is none
+  expect fault_with_tick(rows[1..], true) is none
+  expect fault_with_tick(rows + [row("hat", "", "12")], true) is none
+  expect fault_with_tick(rows + [row("hat", "19", "4")], true) == :over(1)
+}
