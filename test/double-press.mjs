@@ -51,7 +51,7 @@ const promptly = 3
 async function pressTwice(tab, hand, selector, height) {
   const { x, y, scrolled } = await tab.run((selector, height) => {
     const control = document.querySelector(selector)
-    const sheet = control.closest(".sheet-of-lines")
+    const sheet = control.closest("#sheet")
     const [scroller, view] = sheet ? [sheet, box(sheet)] : [window, { top: 0, height: innerHeight }]
     control.focus()
     scroller.scrollBy(0, box(control).top - view.top - height * (view.height - 44))
@@ -70,7 +70,7 @@ async function pressTwice(tab, hand, selector, height) {
 
 // Runs in the page, and returns all that a press could change.
 function readForm() {
-  const [sheet] = all(".sheet-of-lines")
+  const [sheet] = all("#sheet")
   if (!sheet) return { holds: "nothing, since it has closed" }
 
   const [view, focus] = [sheet, document.activeElement].map(box)

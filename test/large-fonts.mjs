@@ -32,7 +32,7 @@ function misfits(expect, font) {
 
   const { documentElement: page } = document
   expect(fontSizeOf(page) === font, "the font hasn't changed")
-  expect(!all("html, dialog, .sheet-of-lines").some(scrollsSideways), "it scrolls sideways")
+  expect(!all("html, dialog, #sheet").some(scrollsSideways), "it scrolls sideways")
 
   for (const part of all("button, input, p:not(#show p, .paper p)", inFront)) {
     const frame = part.closest("form, .masthead, .encore") ?? page

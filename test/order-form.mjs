@@ -19,7 +19,7 @@ async function retype(tab, id, text) {
 
 // Runs in the page while the form is open, and checks that nothing is hard to use.
 function hardToUse(expect) {
-  expect(!all("html, dialog, .sheet-of-lines").some(scrollsSideways), "it scrolls sideways")
+  expect(!all("html, dialog, #sheet").some(scrollsSideways), "it scrolls sideways")
   expect(all(".tally, .buttons button").every(isInSight), "the total or a button is out of sight")
   expect(all(".fault").every(isInSight), "an explanation is out of sight")
   expect(Math.min(...all("dialog *").map(fontSizeOf)) >= 10, "some writing is under 10 px")

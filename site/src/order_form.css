@@ -31,14 +31,13 @@ form {
   background: var(--cream);
 }
 
-.sheet-of-lines {
+#sheet {
   min-height: 44px;
   padding: 0 clamp(6px, 2.5vw, 20px) 0.4em;
   overflow-y: auto;
   overflow-anchor: none;
 }
 
-/* The heading starts at the very top of the sheet, since the scrolling is measured from it. */
 h2 {
   --type-height: min(3rem, 11svh);
   --type-shade: var(--gold);

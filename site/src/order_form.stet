@@ -2,6 +2,7 @@
 import icons { Icon }
 import widgets/dialog
 import ./autoplay
+import ./double_press
 import ./lettering/wood_type { WoodType }
 import ./performance
 import ./rules/money { in_figures, penny_short }
@@ -11,28 +12,12 @@ import ./scrolling { Place, box }
 
 type Field = name | shillings | pence
 
-// A line keeps its own controls as it moves up the form. That's how Stet can tell that the second
-// half of a double click or tap has landed on another control, and drop it.
+// By its id, a line keeps its own controls as it moves up the form, which double_press.stet needs.
 data FormLine { key id: Int, row: Row = Row {} }
 
 // While the form is open, this is where the poster was. It can still be scrolled behind the form,
 // since taking its scroll bar away would change its width, and so its place.
 var opened_at: Place? = none
-
-// This is the press that last removed a line.
-var removal: PointerEvent? = none
-
-// Even a slow and unsteady double click is within these.
-const double_press_ms = 750.0
-const double_press_pixels = 32.0
-
-// Stet lets a second press through if it's a key's, if the mouse has slipped, or if it lands on no
-// control. Every press of a key is at the same point.
-fn repeats_removal(press: PointerEvent) -> Bool {
-  first = @removal else return false
-  slip = max((press.client_x - first.client_x).abs(), (press.client_y - first.client_y).abs())
-  press.time_stamp - first.time_stamp < double_press_ms and slip < double_press_pixels
-}
 
 fn cancel() {
   place = @opened_at.take() else return
@@ -58,7 +43,7 @@ pub view OrderDialog() {
       class="order-form"
       aria-label="Your order"
       on.close={cancel()}
-      on.mousedown={if repeats_removal(event) { event.prevent_default() }}
+      on.mousedown={double_press.smother(event)}
     >
       <OrderForm/>
     </dialog.AlertDialog>
@@ -72,7 +57,6 @@ fn first_lines() -> List<FormLine> {
 
 view OrderForm() {
   var lines = first_lines()
-  var next_id = @lines.size
   var is_meatless = performance.order?.is_meatless else false
   live rows = @lines.map(line => line.row)
 
@@ -90,47 +74,13 @@ view OrderForm() {
     go_to_first_fault(@rows, @fault)
   }
 
-  fn add_line() {
-    @lines.push(FormLine { id: @next_id })
-    @next_id += 1
-    go_to_box(:name, @lines.size - 1)
-  }
-
-  fn remove_line(at: Int, press: PointerEvent) {
-    if repeats_removal(press) { return }
-    @removal = press
-    _ = @lines.remove(at)
-    scrolled = box("#sheet").y - box("#sheet h2").y
-
-    // The only line's cross is disabled, and one of its boxes would bring up a phone's keyboard.
-    Window.focus(if @lines.size == 1 { "line-0" } else { "remove-{min(at, @lines.size - 1)}" })
-
-    // What has taken the line's place is in view, but the focus would scroll to show all of it.
-    if at < @lines.size { Window.scroll("sheet", 0, scrolled.round().to_int_clamped()) }
-  }
-
   <form on.submit={start()}>
-    <div id="sheet" class="sheet-of-lines">
+    <Sheet>
       <h2><WoodType text="Your order"/></h2>
       <p class="terms">
         "Up to ten lines, and 19s 11d in all. Mrs Pym will make up the difference."
       </p>
-      <ol>
-        for at, _ in @lines {
-          <OrderLine
-            row={edit @lines[at].row}
-            at={at}
-            shows_faults={@has_tried}
-            can_remove={@rows.size > 1}
-            on.remove={remove_line(at, value)}
-          />
-        }
-      </ol>
-      if @rows.size < most_lines {
-        <button id="add-line" type="button" class="ghost" on.click={add_line()}>
-          <Icon name={icons.plus}/>"Add a line"
-        </button>
-      }
+      <OrderLines lines={edit @lines} shows_faults={@has_tried}/>
       <label class="no-meat">
         <input
           id="no-meat"
@@ -140,7 +90,7 @@ view OrderForm() {
         />
         "No meat or fish"
       </label>
-    </div>
+    </Sheet>
     <p class="tally" role="status">{tally(@rows)}</p>
     if @fault is some(fault) { <p class="fault" role="alert">{explain_order(fault)}</p> }
     <div class="buttons">
@@ -172,13 +122,56 @@ fn go_to_box(field: Field, at: Int) {
   Window.scroll_into_view("line-{at}")
 }
 
-view OrderLine(
-  edit row: Row,
-  at: Int,
-  shows_faults: Bool,
-  can_remove: Bool,
-  on.remove: PointerEvent,
-) {
+// This is the part of the form that scrolls. Its contents have a box of their own, to measure by.
+view Sheet(children: view()) {
+  <div id="sheet">
+    <div id="sheet-contents">children()</div>
+  </div>
+}
+
+fn sheet_scrolling() -> Int {
+  (box("#sheet").y - box("#sheet-contents").y).round().to_int_clamped()
+}
+
+view OrderLines(edit lines: List<FormLine>, shows_faults: Bool) {
+  var next_id = @lines.size
+
+  fn add_line() {
+    @lines.push(FormLine { id: @next_id })
+    @next_id += 1
+    go_to_box(:name, @lines.size - 1)
+  }
+
+  fn remove_line(at: Int) {
+    _ = @lines.remove(at)
+    scrolled = sheet_scrolling()
+
+    // The only line's cross is disabled, and one of its boxes would bring up a phone's keyboard.
+    Window.focus(if @lines.size == 1 { "line-0" } else { "remove-{min(at, @lines.size - 1)}" })
+
+    // What has taken the line's place is in view, but the focus would scroll to show all of it.
+    if at < @lines.size { Window.scroll("sheet", 0, scrolled) }
+  }
+
+  <ol>
+    for at, _ in @lines {
+      <OrderLine
+        row={edit @lines[at].row}
+        at={at}
+        shows_faults={shows_faults}
+        can_remove={@lines.size > 1}
+        on.remove={remove_line(at)}
+      />
+    }
+  </ol>
+  if @lines.size < most_lines {
+    <button id="add-line" type="button" class="ghost" on.click={add_line()}>
+      <Icon name={icons.plus}/>"Add a line"
+    </button>
+  }
+}
+
+view OrderLine(edit row: Row, at: Int, shows_faults: Bool, can_remove: Bool, on.remove) {
   live faults = if shows_faults { @row.faults() } else { [] }
 
   <li id="line-{at}" tabindex="-1">
@@ -196,7 +189,7 @@ view OrderLine(
       class="ghost remove"
       aria-label="Remove line {at + 1}"
       disabled={not can_remove}
-      on.click={on.remove(event)}
+      on.click={if double_press.admit(event) { on.remove() }}
     >
       <Icon name={icons.x}/>
     </button>

@@ -188,7 +188,7 @@ test "in the smallest windows, the box is reached by Tab, and ticked by Space or
   for _ in 0..13 { tab.press("tab") }
   wait(1s)
   expect tab.is_focused(no_meat)
-  (box, sheet) = (tab.bounding_box(css("#no-meat")), tab.bounding_box(css(".sheet-of-lines")))
+  (box, sheet) = (tab.bounding_box(css("#no-meat")), tab.bounding_box(css("#sheet")))
   expect sheet.y <= box.y and box.y + box.height <= sheet.y + sheet.height
   tab.press("space")
   expect tab.is_checked(no_meat)

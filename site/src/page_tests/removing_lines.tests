@@ -34,7 +34,7 @@ fn form_with(lines: [(Text, Text, Text)], width: Int, height: Int) -> BrowserTab
   expect tab.bounding_box(css("#pinned")).height == F64(height)
   tab.click(at_title)
   write(tab, lines)
-  tab.scroll_by(css(".sheet-of-lines"), 0.0, -9999.0)
+  tab.scroll_by(css("#sheet"), 0.0, -9999.0)
   wait(1s)
   tab
 }
