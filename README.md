@@ -1,234 +1,200 @@
 # The Astounding Final Penny
 
-A circus poster on which a grocer adds up a bill in old British money. Each price runs into the ring
-as acrobats. Twelve pennies tumble into a shilling strongman, and a last penny for matches turns
-twenty shillings into the Pound, an elephant.
+This page is a circus poster on which a grocer adds up a bill in old British money, where twelve
+pence (d) make a shilling (s) and twenty shillings make a pound. Each price runs into the ring as
+acrobats. Twelve pennies tumble into a shilling strongman, and a last penny for matches turns twenty
+shillings into the Pound, an elephant.
 
-Scroll down to run the show, and up to run it backward. **Play** scrolls for you until you take over.
-The seed is in the address, as in `?seed=1`, so a link shows a friend the same bill, and **Another
-bill** at the foot of the poster draws a new one. A missing or unreadable seed is replaced at random.
-If the window changes size, the show keeps its place, even where the layout changes.
-**Write your own bill**, at the title and the encore, puts a visitor's own order in the ring.
+## Watching a bill
 
-It's written in Stet, whose pages are experimental, and has been tried only in Chromium.
+The page is written in Stet, whose pages are experimental, and has been tried only in Chromium. With
+Stet and Node 22.15 or later, run this in the project's folder:
 
-    stet run --watch    # serves it at http://127.0.0.1:8080, and needs Node 22.15 or later
-    stet prove          # proves the claims
-    stet test           # runs the tests, which need Chromium
-    stet test --scripts # also judges photographs of the built page
-    stet release        # writes the site to site/dist
+    stet run --watch
 
-## Its rules and limits
+Then open this address, and scroll down or press **Play**:
 
-- The *running total* is the sum of the prices written on the bill so far. A price is written as its
-  performers run in, and those who are waiting to climb count too.
-- A price runs in by itself, in about a second, so that no pause finds it half in the ring.
-  Scrolling back runs it out again.
-- The bill and the board carry a column when the ring does, so they may read 3s 18d before a tumble.
-- One performer may hide another inside a tumble.
-- The trembling follows the clock. It isn't a move, and scrolling back needn't retrace it.
-- The prices, whose ranges are in rules/wares.stet, are a guess at the 1930s.
-- No two seeds from 0 to 9,999 share a bill. Other seeds may.
-- In a window of at least 280x480 or at least 480x320, nothing on the bill is under 10 px. The ring
-  and the bill are wholly in view, and no button, headline or stamp covers a coin or a figure.
-  That goes for a visitor's bill too, and the order form fits the window and scrolls within it.
-  Smaller windows keep working, but may be hard to read.
-- Play stays in its corner. So as the ring slides into or out of the window, Play crosses its bill,
-  over the blank total's dashes on the way in or the names on the way out. It can also lie over the
-  title's and the encore's prose.
-- In those windows no headline or placard lies over another, on a seed's bill or a visitor's. One
-  whose act is short is set smaller, and keeps all of its words.
-- Where the whole bill won't fit, it folds to its last two lines, and appears whole at the foot of
-  the poster. There it passes beside Play, which covers none of it wherever scrolling stops.
-  A line that's folded away leaves no ink, and those that are shown keep their tails.
-  A bill of more than 19 lines, which only a visitor's can be, folds in any window under 650 px high.
-- With a browser font of 16 to 24 px, no window that's at least 280 px wide scrolls sideways, and
-  every button is whole and clear of the others. The title's and the encore's pass beside Play. A
-  button's words grow with the font only as far as there's room.
-- The spotlight darkens the ring, but not the speech balloons or the board.
-- The face of all wood type on a gold placard has a contrast of at least 3 to 1 with the gold.
+    http://127.0.0.1:8080/?order=goose.12.6_plum%20pudding.3.9_1%20lb%20tea.2.8
 
-## A visitor's own bill
+The grocer calls a goose at 12s 6d, a plum pudding at 3s 9d and a pound of tea at 2s 8d, and rules
+them off at 18s 11d. His customer, Mrs Pym, adds rice at 5d and mustard at 7d. The company trembles at
+19s 11d until she remembers the matches, and then there stands the elephant. Scroll up to run it all
+backward.
 
-Nothing that a visitor wrote is lost unless they remove it, cancel or move on.
+That bill is a visitor's *order*, and **Write your own bill**, at the title and the encore, makes
+another. An ordinary bill is drawn from a *seed*, as at `http://127.0.0.1:8080/?seed=1`.
 
-**The form** stops Play. Cancel or Escape throws away what was typed or ticked, and changes nothing
-else.
+## The rules
+
+### What must always hold
+
+1. At every instant, even in a tumble, the performers are worth the running total, which is the sum
+   of the prices that have ink on the bill. Those who are waiting to climb count too. The board and
+   the bill's total are a count of the same performers, and each filled place has just one.
+2. Every seed and every good order gets a bill and a show. The last line is a penny box of matches,
+   and the lines before it come to exactly 19s 11d.
+3. Every price but a visitor's is within the range that's listed for its ware in rules/wares.stet.
+4. A seed's bill opens with tea, bacon and candles, and repeats no ware.
+5. An order's bill opens with exactly the visitor's lines, in their order, and has 27 lines at most.
+6. Mrs Pym adds only the shop's wares, and none twice. Any sweets come last, at a shilling or less.
+   Sweets aside, she takes no ware that a visitor's line names. If the order is ticked **No meat or
+   fish**, she takes no bacon, ham, salmon or sardines.
+7. Scrolling back undoes every move. The trembling follows the clock, and isn't a move.
+8. A seed, or an order with its tick, always gives the same bill, so a link shows it to a friend. No
+   two seeds from 0 to 9,999 share a bill, though others may.
+9. Nothing that a visitor wrote is lost unless they remove it, cancel or move on.
+
+### The show
+
+- The show starts with an empty ring and a blank bill, and ends with the elephant alone and the whole
+  bill. Its prices are a guess at the 1930s.
+- The wares are called in the bill's order. Each name is written during its call, and its price runs
+  in straight afterward, and is inked as it does.
+- A price runs in or out by itself, in about a second, so no pause finds it half in the ring or half
+  written. Every other scene has its own stretch of scrolling, and the show glides to the place that's
+  been scrolled to, and never past it.
+- One or two strongmen wait their turn beside the tower. Three or more run straight to their places.
+- Before a ware is called, everyone has climbed, and every twelve pennies have tumbled into one
+  shilling. The bill and the board carry when the ring does, so they may read 3s 18d until then.
+- No coin hides another, except in a tumble, which lasts until the new strongman has landed.
+- Every show ends with the trembling, the remembering, the last penny's entrance, the ladder, two
+  tumbles and the ovation. In the first two of those, only nineteen shillings and eleven pennies are
+  in the ring, and all of them are up.
+- **Play** scrolls for you until you take over or open the form. **The same again** replays the bill,
+  and **Another bill** draws a new seed and drops any order and tick.
+- The show keeps its place when the window changes size. Back returns to the right bill, but needn't
+  find the same place in it if the window has changed size meanwhile.
+
+### The order form
 
 - An order has one to ten lines. A line with nothing but spaces in its three boxes is ignored.
 - A name has 1 to 18 characters, once spaces are trimmed and runs of them made single. It may have
   a to z in either case, digits, spaces, hyphens, ampersands and apostrophes. It's written in lower
-  case, with ‘ and ’ made straight. A pasted tab counts as a space. Names may repeat.
-- Shillings are 0 to 19 and pence 0 to 11, in digits alone. An empty box is 0. A line costs at least
-  1d, and the order 19s 11d at most.
+  case, with ‘ and ’ made straight. A pasted tab counts as a space, and names may repeat.
+- Shillings are 0 to 19 and pence 0 to 11, in digits alone, and an empty box is 0. A line costs at
+  least 1d, and the order 19s 11d at most.
 - The form shows the total, and what's left or over. It leaves out a price that it can't read, and
   says so.
-- An order that breaks a rule doesn't start, and each fault is explained beside its line. Nothing is
-  rounded or cut short. A good order starts at the empty ring.
-- A line's ✕ removes it, unless it's the only one. A double click or tap removes just that line, and
-  does nothing else: for three quarters of a second, another press on the same spot is ignored, and
-  so is another by the keyboard. The form stays scrolled where it was, as nearly as its length allows.
-  The focus goes to the nearest ✕, or to the only line.
-- Below the lines is a tick box, **No meat or fish**, which starts unticked on a new order. If Mrs Pym
-  couldn't make the order up without them, it doesn't start while that's ticked. The form says how
-  much to add to the prices. That takes an order of under 5s 6d that names eight or more of the dearer
-  wares.
+- A good order starts at the empty ring. One that breaks a rule doesn't start, and each fault is
+  explained, beside its line if it has one. Nothing is rounded or cut short.
+- **No meat or fish** starts unticked. If Mrs Pym couldn't make the order up without them, the tick is
+  a fault, and the form says how much to add to the prices. That takes an order of under 5s 6d that
+  names eight or more of the dearer wares.
+- A line's ✕ removes it, unless it's the only one. A double click or tap does no more than that, since
+  for three quarters of a second another press on the same spot, or by the keyboard, is ignored. The
+  form stays scrolled where it was, as nearly as its length allows. The focus goes to the nearest ✕,
+  or to the only line.
+- On a visitor's bill, **Change my bill** reopens the form with its lines and its tick. Cancel or
+  Escape throws away what was typed or ticked, and changes nothing else.
 
-**The show** opens with the visitor's lines, in their order.
+### A visitor's bill
 
-- A name whose last word is a ware has that ware's picture and boast, and any other is a parcel. Only
-  a space ends a word. Sweets count as a ware, though no seed's bill has them.
+- A line names a ware if that's its last word, and only a space ends a word. It then has that ware's
+  picture and boast, and any other line is a parcel. Sweets are a ware, though no seed's bill has them.
 - If the order is short of 19s 11d, a placard announces its total, the grocer rules it off, and
-  Mrs Pym makes up the difference at the usual prices. She repeats no ware, and takes none that's the
-  last word of a visitor's line. If some is still wanting and no ware is cheap enough, she ends with
-  sweets, at a shilling or less. The same order with the same tick always gets the same additions.
-- With the box ticked, she takes no bacon, ham, salmon or sardines, and chooses among the other wares.
-  It speaks only for her, so a visitor who writes "ham" still gets it.
-- The finale is the same. The sweets and the last matches may appear even if the visitor has some.
-- One or two strongmen wait their turn beside the tower. Three or more run straight to their places.
+  Mrs Pym makes up the difference. She takes sweets only if no other ware is cheap enough.
+- The tick speaks only for her, so a visitor who writes "ham" still gets it. Her sweets and the last
+  matches may appear even if the visitor has some.
 - Names are shown whole. One that's too wide for the bill or the balloon is written narrower, at the
   same height.
 
-**The address** holds the order, as in `?order=goose.12.6_plum%20pudding.3.9_1%20lb%20tea.2.8`. Each
-line is `name.shillings.pence`, lines are joined by `_`, and the whole is percent-encoded. It's read
-by the form's rules.
+### The address
 
-- A good order outranks a seed. With an unreadable or forbidden one, the page shows the seed's bill,
-  and says so at the title. That order stays in the address, where it can be mended. So does all
-  else that was typed there, even after a plain `&` or `#`. Only a seed is added, in place of any
-  that's unreadable, and a backslash becomes `%5C`.
-- A ticked box is `&meat=no`, after the order. Any other value, or none, means unticked, and brings no
-  notice. A seed's bill ignores it. The tick stays in the address with any order that's unreadable
-  or forbidden.
-- An order that the form won't start with the tick is a forbidden one. It gets the usual notice and a
-  seed's bill, which may have meat.
-- On a visitor's bill, **Change my bill** reopens the form with its lines and its tick. **The same
-  again** replays it, **Another bill** draws an ordinary one and drops the tick, and Back returns to
-  the visitor's.
-- Back returns to the right bill, but needn't find the same place in it if the window has changed size
-  meanwhile.
+- A missing or unreadable seed is replaced at random, and a good order outranks a seed.
+- Each line of an order is `name.shillings.pence`. The lines are joined by `_`, percent-encoded, and
+  read by the form's rules.
+- A tick is `&meat=no`, after the order. Any other value, or none, means unticked, and brings no
+  notice. A seed's bill ignores it.
+- If the order is unreadable, or the form would refuse it or its tick, the page says so at the title
+  and shows a seed's bill, which may have meat. All that was typed stays in the address, where it can
+  be mended, even after a plain `&` or `#`. Only a seed is added, in place of any that's unreadable,
+  and a backslash becomes `%5C`.
+
+### The look
+
+Windows of at least 280x480 or at least 480x320 get all of this, for any bill. Smaller ones keep
+working, but may be hard to read.
+
+- Nothing on the bill is under 10 px. During the show, the ring and the bill are wholly in view, and
+  no button, headline or stamp covers a coin or a figure.
+- Play stays in its corner, which sets a limit on that. As the ring slides into or out of the window,
+  Play crosses its bill, over the blank total's dashes on the way in or the names on the way out. It
+  can also lie over the title's and the encore's prose.
+- Where the whole bill won't fit, it folds to its last two lines, which keep their letters' tails, and
+  the others leave no ink. It then appears whole at the foot of the poster, where it passes beside
+  Play. A bill of more than 19 lines, which only a visitor's can be, folds in any window under 650 px
+  high.
+- No headline or placard lies over another. One whose act is short is set smaller, and keeps all of
+  its words.
+- The order form fits the window, and scrolls within it.
+- With a browser font of 16 to 24 px, no window that's at least 280 px wide scrolls sideways, however
+  low it is. Every button is whole and clear of the others, and its words grow only as far as there's
+  room. The title's and the encore's buttons pass beside Play.
+- The spotlight darkens the ring, but not the speech balloons or the board.
+- The lettering on the bill and in the ring stands out in light, dark and high-contrast themes. The
+  face of all wood type on a gold placard has a contrast of at least 3 to 1 with the gold.
 
 ## What's proved and what's tested
 
-These are **proved**, for every seed and every order.
+    stet prove            # proves the claims
+    stet test             # runs the tests, which need Chromium
+    stet test --scripts   # also measures and photographs the built page
+    stet release          # proves, tests, and writes the site to site/dist
 
-Of the bill:
-
-- A bill and its scenes always get made, without a panic.
-- The last line is a penny box of matches, and the lines before it come to exactly 19s 11d.
-- A seed's bill opens with tea, bacon and candles, and repeats no ware.
-- Every price but a visitor's is within the range that's listed for its ware.
-
-Of a visitor's order:
-
-- An order that the form accepts has one to ten lines, and comes to 19s 11d at most. It has each line
-  that isn't blank, in order, at the price that was typed, and adds up to the form's total. Each name
-  is the typed one, tidied, and has 1 to 18 of the allowed characters. Tidying a name, telling which
-  lines are blank and accepting every good order are only tested.
-- An order's bill opens with exactly its lines, ticked or not, and has 27 lines at most.
-- Mrs Pym adds only the shop's wares, and none twice. Any sweets are her last addition, at a shilling
-  or less. Sweets aside, she takes no ware that a visitor's line names. Finding the ware that a line
-  names is only tested.
-- If the order is ticked, she adds no bacon, ham, salmon or sardines.
-- A tick is refused only if she couldn't reach 19s 11d with every ware that's left to her, at its
-  highest price, and a shilling's worth of sweets. That the tick bars no more than those four wares
-  is only tested.
-- The scene in which the grocer rules off an order comes only after the visitor's last line. That a
-  short order has that scene and a full one doesn't, and where the rule is drawn, are only tested.
-
-**The trip through the address is only tested.** The form puts the order and its tick in the address,
-and the show reads them back from there. So it's tested, and not proved, that the order and the tick
-that are performed are the ones that the form accepted.
-
-Of the show:
-
-- At every instant, even in a tumble, the performers are worth the prices that have ink on the bill.
-  The pounds, shillings and pence for the board and the bill's total are a count of those performers.
-  Each filled place in the tower, the pyramid and the queues has one performer.
-- The wares are called in the bill's order. Each price runs in straight after its call, and has no
-  ink until then. The ware's name is written by the end of its call.
-- Before a ware is called, everyone has climbed and every twelve pennies have tumbled. A tumble
-  turns exactly twelve pennies into one shilling. Each scene starts with the company that the last
-  one left.
-- Every show ends in the same way: the trembling, the remembering, the last penny's entrance, the
-  ladder, the two tumbles and the ovation. At the first two of those, nineteen shillings and eleven
-  pennies are up, and nobody else is in the ring.
-- Every scene but a price's entrance has its own stretch of scrolling. Stopping partway through the
-  stretch shows that scene, just as far through. No stop leaves a price half in the ring or half
-  written.
-- The top of the show has an empty ring and a blank bill. The bottom has the elephant alone and the
-  whole bill.
-- As the show glides to catch up with the scrolling, each step moves toward it, and never past it.
-
-**The proofs stop** before anything is drawn. They start from a seed or an order, and the fraction
-that's been scrolled, and end at two lists: who is in the ring, and what's written on the bill.
+The proofs start from a seed or an order and the fraction that's been scrolled. They end before
+anything is drawn, at two lists: who is in the ring, and what's written on the bill.
 rules/promises.stet joins them up by making the same calls as performance.stet, so keep those two
-alike.
+alike. Within those bounds, these are **proved** for every seed and every order:
 
-These are **only tested**:
+- Rules 1 to 6 hold. Finding the ware that a line names is only tested.
+- The show starts, calls its wares, carries and ends as "The show" says, and each scene starts with
+  the company that the last one left. A stop partway through a scene's stretch shows that scene just
+  as far through, no stop leaves a price half in, and each step of a glide moves toward the stop and
+  never past it.
+- An order that the form accepts keeps to the limits on its lines, names and total. It has each line
+  that isn't blank, in order, under its tidied name and at the price typed, and adds up to the form's
+  total. Tidying a name, telling which lines are blank and accepting every good order are only tested.
+- A tick is refused only if Mrs Pym couldn't reach 19s 11d with every ware that's left to her, at its
+  highest price, and a shilling's worth of sweets. That it bars no more than four wares is only tested.
+- An order is ruled off only after its last line. That a short order is and a full one isn't, and
+  where the rule is drawn, are only tested.
 
-- The page measures the scrolling, makes those calls, and glides to rest at the right point of the
-  scene.
-- The performers can be seen, each coin is lettered with its worth, and all thirty tremble at
-  19s 11d. This is judged from photographs of seed 1, at each call, after each entrance, in three
-  leaps and climbs and through the finale, and at some of those on a phone's screen.
-- Wherever scrolling pauses between tumbles, every coin is on stage and none lies over another,
-  though a limb may. That's tried at 200 steps of every leap and climb that any price can call for,
-  up to nineteen strongmen, and at 40 steps of the call and the bow at every total.
-  In a tumble, which lasts until the new strongman has landed, one performer may hide another.
-- The bill, the board and the headlines look like the right figures and letters. They're read from
-  photographs of seed 1, by their likeness to the drawings in test/specimens. That leaves out the
-  handwritten w, & and ', and the wood type's J, Q, X, Z, £, &, - and '. Every character that a name
-  may have is tested to have a drawing, and those were only looked at.
-- The bill and the ring's lettering stand out in light, dark and high-contrast themes.
-- Wherever scrolling pauses, the performers that are drawn match the bill and the board (seed 40).
-- Scrolling back puts every shape in the ring and on the bill where it was. That's compared in every
-  scene of two seeds and an order with reduced motion, and in every kind of move with gliding.
-  Entrances are left out, since scrolling can't stop in one. So is the shiver at 19s 11d.
-- Nobody jumps, within a scene or between two. In seeds 0 to 9,999, which include all that the page
-  draws for itself, each scene ends with every coin on stage and apart, and no two bills are the same.
-- The grocer and the headlines give the right prices, and each headline arrives with its ware.
-- No headline runs into another. That's measured for seeds 1 to 40 and five orders with the shortest
-  acts, each in five wide windows and a share of 93 others.
-- The size of the bill's writing, what's in view, what's covered and the page's width. They're
-  measured at the end of a 19-line show, a 27-line one and one with the widest name, at 93 sizes of
-  window, with and without a scroll bar.
-- With a larger browser font, the page's width and every button are measured at 14 sizes with 16, 20
-  and 24 px, and at the 93 with 17 to 24 px in turn. The ring and the bill are measured with 24 px
-  at 13 sizes.
-- The widest names and prices fit the bill, the balloon and their headlines, at six sizes.
-- The form: its total, its tick box, its explanations, cancelling, and use by keyboard and touch.
-  It's measured at seven sizes, with and without a scroll bar.
-- A double press on a ✕ removes one line, and leaves the form in place with the focus in view. That's
-  tried in 42 drawn cases, by mouse, finger and keyboard.
-- An order and its tick come back the same from their address, and a bad order gets the notice and
-  stays whole in the address.
-- Seeds 0 to 9,999 have the bills and the moves that they had before visitors could write their own.
-  Unticked orders have those that they had before the box, in one order of every length and total.
-- The spotlight, the fold and the faces of the wood type, from photographs of seed 77.
-- The buttons, the address and reduced motion. Resizing keeps the show's place, to the pixel.
+The rest is **only tested**, and each test says which bills and windows it tries:
 
-These are **checked at run time**, where the page calls the rules: the playhead is a number, and a
-frame has called no more lines than its bill has. The alphabets panic at a character that they lack.
+- Rules 7 to 9, the form, the address, the buttons, resizing and reduced motion are tested. An order
+  reaches the show by way of the address, so it isn't proved that the order and the tick that are
+  performed are the ones that the form accepted.
+- Tests check that the page measures the scrolling, makes the proved calls and draws their answers,
+  and that the grocer and the headlines give the right prices at the right time.
+- The choreography is sampled, to see that nobody jumps, and that between tumbles every coin is on
+  stage and clear of the others, though a limb may not be.
+- Everything under "The look" is measured or photographed. Photographs also show that the performers
+  can be seen, are lettered with their worth and tremble, and that the lettering reads rightly. A few
+  rare characters aren't in them, and were only looked at.
+
+Two things are **checked at run time**, where the page calls the rules: the playhead is a number, and
+a frame has called no more lines than its bill has. The alphabets panic at a character that they lack.
 
 ## The code
 
-Everything in the ring is a function of the bill and one number, the playhead. In site/src:
+Everything in the ring is a function of the bill and one number, the playhead. These are in site/src:
 
-- rules/ has the order, its address, the bill, the company, the scenes and the timeline, with all of
-  the claims.
+- rules/ has all of the claims, with its tests beside each file. bill.stet prices the wares that
+  seed_basket.stet or Mrs Pym's making_up.stet chooses, and address.stet reads and writes the address.
 - ring/ has the choreography, the costumes and the scenery.
 - poster/ has the title, the headlines and the encore, and paper.stet has the handwritten bill.
-- order_form.stet is the form on which a visitor writes their own.
 - lettering/ has the wood type and the grocer's hand, both drawn as SVG paths for this page.
-- performance.stet follows the address and the scroll bar, and autoplay.stet is the Play button.
-  Both measure the scrolling through scrolling.stet.
+- order_form.stet is the form, and double_press.stet guards its crosses.
+- performance.stet holds the bill and the playhead, and autoplay.stet is the Play button. Both
+  measure the scrolling through scrolling.stet.
+- app.css has the poster's layouts and their breakpoints.
+- page_tests/ has the tests that open the page, in a file for each subject.
 
-test/ has the scripts that judge photographs and measure the layout. They're in JavaScript, since a
-page test can't read a screenshot's pixels or a font's size, and they need only Node and `chromium`,
-on the PATH or at CHROME_PATH.
+test/ has the scripts that judge photographs and measure the layout, and test/lib has their helpers.
+They're in JavaScript, since a page test can't read a screenshot's pixels or a font's size. They need
+only Node and `chromium`, on the PATH or at CHROME_PATH.
 
-Of Stet's parts it uses the look, icons and widgets/dialog. The bill doesn't use extra/data_table,
-which is for sorting, filtering and selecting: this one is a drawing of a sheet of paper, whose lines
-are inked a stroke at a time and have to stay in order. Nor does the form use its grid, since a cell
+Of Stet's parts, the page uses the look, icons and widgets/dialog. The bill doesn't use
+extra/data_table, which is for sorting, filtering and selecting, since this is a drawing of a sheet of
+paper whose lines are inked a stroke at a time, in order. Nor does the form use its grid, since a cell
 cursor would only get in the way of three plain boxes to a line.

@@ -123,6 +123,7 @@ await withTab(async tab => {
     report(`${check.name} ${JSON.stringify(values)}`, error.message.split("\n")[0])
   })
 
+  // This draws 42 removals.
   for (const size of sizes) {
     for (const hand of ["mouse", "slippingMouse", "finger", "finger", "keyboard", "heldKey"]) {
       const count = oneOf([2, 3 + below(7), 3 + below(7), 10])

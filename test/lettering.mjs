@@ -1,5 +1,7 @@
 #!/usr/bin/env node
 // Reads the bill, the board and the headlines from photographs, by the shapes of their letters.
+// Seed 1 has no handwritten w, & or ', and no J, Q, X, Z, £, &, - or ' in wood type. Those were only
+// looked at, though site/src/lettering/alphabets.tests checks that a name's characters have drawings.
 import assert from "node:assert/strict"
 import { laptop, phone, withTab } from "./lib/browser.mjs"
 import { all, box } from "./lib/in-page.mjs"

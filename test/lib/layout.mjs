@@ -4,7 +4,8 @@ import { laptop, nameOfBill, nameOfWindow } from "./browser.mjs"
 import { all, box, fontSizeOf, isInLine, overlaps, scrollsSideways } from "./in-page.mjs"
 import { finale, scrollTo } from "./stops.mjs"
 
-// These have the least that README.md allows, both sides of each change of layout, and extremes.
+// These 93 sizes have the least that README.md allows, both sides of each breakpoint in
+// site/src/app.css, and extremes.
 const widths = [280, 320, 390, 480, 512, 600, 601, 683, 844, 1440, 2560]
 const heights = [320, 479, 480, 510, 520, 521, 649, 650, 1400]
 export const everySize = widths

@@ -30,7 +30,15 @@ test "a visitor's goose, pudding and tea are performed, ruled off and made up" {
   expect cry(tab) == "Your order makes eighteen and elevenpence!"
   expect tab.is_visible(css(".bill .entry:nth-child(3) hr"))
 
-  expect finished_bill(tab)[..3] == ["goose | 12 | 6", "plum pudding | 3 | 9", "1 lb tea | 2 | 8"]
+  // This is README.md's example.
+  expect finished_bill(tab) == [
+    "goose | 12 | 6",
+    "plum pudding | 3 | 9",
+    "1 lb tea | 2 | 8",
+    "2 lb rice | - | 5",
+    "1 tin mustard | - | 7",
+    "1 box matches | - | 1",
+  ]
   expect sum_of_bill(tab) == 240 and head_count(tab) == (1, 0, 0)
   expect tab.count(css(".bill hr")) == 1 and tab.texts(css(".bill .serial")) == ["To order"]
 }

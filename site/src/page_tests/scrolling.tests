@@ -90,6 +90,7 @@ fn scenes_not_undone(tab: BrowserTab, stops: [Int], shapes: Str, pause: Duration
   changed
 }
 
+// Entrances are left out, since scrolling can't stop in one.
 test "scrolling back through every scene finds each shape in the ring and the bill where it was" {
   set_time_limit(5m)
   tab = open_show(seed: each(1, 9963))
