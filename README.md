@@ -56,7 +56,8 @@ another. An ordinary bill is drawn from a *seed*, as at `http://127.0.0.1:8080/?
 - One or two strongmen wait their turn beside the tower. Three or more run straight to their places.
 - Before a ware is called, everyone has climbed, and every twelve pennies have tumbled into one
   shilling. The bill and the board carry when the ring does, so they may read 3s 18d until then.
-- No coin hides another, except in a tumble, which lasts until the new strongman has landed.
+- Wherever scrolling pauses, no coin hides another, except in a tumble. That lasts until the new
+  strongman has landed.
 - Every show ends with the trembling, the remembering, the last penny's entrance, the ladder, two
   tumbles and the ovation. In the first two of those, only nineteen shillings and eleven pennies are
   in the ring, and all of them are up.
@@ -148,9 +149,10 @@ alike. Within those bounds, these are **proved** for every seed and every order:
 
 - Rules 1 to 6 hold. Finding the ware that a line names is only tested.
 - The show starts, calls its wares, carries and ends as "The show" says, and each scene starts with
-  the company that the last one left. A stop partway through a scene's stretch shows that scene just
-  as far through, no stop leaves a price half in, and each step of a glide moves toward the stop and
-  never past it.
+  the company that the last one left.
+- Each scene but an entrance has its stretch of scrolling, and a stop partway through it shows that
+  scene just as far through. No stop leaves a price half in, and each step of a glide moves toward the
+  stop and never past it.
 - An order that the form accepts keeps to the limits on its lines, names and total. It has each line
   that isn't blank, in order, under its tidied name and at the price typed, and adds up to the form's
   total. Tidying a name, telling which lines are blank and accepting every good order are only tested.
@@ -168,9 +170,9 @@ The rest is **only tested**, and each test says which bills and windows it tries
   and that the grocer and the headlines give the right prices at the right time.
 - The choreography is sampled, to see that nobody jumps, and that between tumbles every coin is on
   stage and clear of the others, though a limb may not be.
-- Everything under "The look" is measured or photographed. Photographs also show that the performers
-  can be seen, are lettered with their worth and tremble, and that the lettering reads rightly. A few
-  rare characters aren't in them, and were only looked at.
+- What "The look" promises is measured or photographed. Photographs also show that the performers can
+  be seen, are lettered with their worth and tremble, and that the lettering reads rightly. A few rare
+  characters aren't in them, and were only looked at.
 
 Two things are **checked at run time**, where the page calls the rules: the playhead is a number, and
 a frame has called no more lines than its bill has. The alphabets panic at a character that they lack.
